@@ -1,0 +1,14 @@
+# Notes
+
+## Open questions
+- What does a command do if it makes sense in neither dream? SPEC.md doesn't say. Here it changes nothing and stirs nobody.
+- Does a dream stop listening once it has reached its ending? Here it doesn't: both endings have to hold at the same moment.
+- Should progress be kept between runs? SPEC.md doesn't ask for it, so nothing is saved and every chapter is open from the start.
+
+## Rules that must always hold
+1. Both dreams read my command as they stood before I said it. Neither goes first.
+2. A command that makes sense in only one dream brings the other sleeper one step closer to waking, and nothing else does.
+3. I win only when both dreams are at peace and nobody is awake.
+4. Every chapter can be finished without waking anybody.
+5. Undo puts both dreams and both sleepers back exactly as they were.
+6. A hint never leads me to wake someone, and never calls a night lost that can still be won.
