@@ -1,0 +1,78 @@
+// One dream, and how it reads a command.
+import ./words { Command, Noun }
+
+// How one thing in a dream stands. The text completes "the bow is …".
+pub data Fact { noun: Noun, text: Text }
+
+pub fn Fact.new(noun: Noun, text: Str) -> Fact { Fact { noun, text } }
+
+// The whole state of a dream, which is one fact for each noun. The player sees all of it.
+pub data Scene { facts: List<Fact> }
+
+pub fn Scene.has_all(self, wanted: [Fact]) -> Bool {
+  claim result == every fact in wanted { @facts.has(fact) }
+
+  wanted.all(fact => @facts.has(fact))
+}
+
+// Each change takes the place of the fact about the same noun.
+pub fn Scene.changed_by(self, changes: [Fact]) -> Scene {
+  Scene {
+    facts: @facts.map(fact => changes.first_where(change => change.noun == fact.noun) else fact),
+  }
+}
+
+// One thing that a command can mean in a dream.
+pub data Meaning {
+  command: Command,
+  needs: List<Fact> = [],
+  makes: List<Fact> = [],
+  // What it changes in the other dream.
+  spills: List<Fact> = [],
+  story: Text,
+}
+
+// A dream as it's written. It doesn't change during play.
+pub data Dream {
+  opening: Text,
+  start: List<Fact>,
+  // The dream is at peace while all of `peace` holds. `wish` says that to the player.
+  wish: Text,
+  peace: List<Fact>,
+  meanings: List<Meaning>,
+}
+
+pub type Reading =
+  | obeyed(Meaning)
+  | blocked(Noun)  // It could mean something, if this thing stood differently.
+  | meaningless
+
+pub fn Reading.makes_sense(self) -> Bool { self is :obeyed(_) }
+
+pub fn Reading.makes(self) -> List<Fact> {
+  if self is :obeyed(meaning) { meaning.makes } else { [] }
+}
+
+pub fn Reading.spills(self) -> List<Fact> {
+  if self is :obeyed(meaning) { meaning.spills } else { [] }
+}
+
+pub fn Dream.read(self, scene: Scene, command: Command) -> Reading {
+  claim result.makes_sense()
+    == any meaning in @meanings { meaning.command == command and scene.has_all(meaning.needs) }
+  claim if result is :obeyed(meaning) {
+    @meanings.has(meaning) and meaning.command == command and scene.has_all(meaning.needs)
+  }
+
+  fitting =
+    @meanings.first_where(meaning => meaning.command == command and scene.has_all(meaning.needs))
+  if fitting is some(meaning) { return :obeyed(meaning) }
+  if @obstacle(scene, command) is some(noun) { :blocked(noun) } else { :meaningless }
+}
+
+// Returns a thing that stands in the way of the meaning that comes nearest to fitting.
+fn Dream.obstacle(self, scene: Scene, command: Command) -> Noun? {
+  candidates = @meanings.filter(meaning => meaning.command == command)
+  nearest = try candidates.min_by(meaning => meaning.needs.count(need => not scene.facts.has(need)))
+  nearest.needs.first_where(need => not scene.facts.has(need))?.noun
+}

@@ -1,0 +1,50 @@
+const bow_down = Fact(:bow, "on a chair")
+const bow_held = Fact(:bow, "in hand")
+const unplayed = Fact(:chord, "unplayed")
+const played = Fact(:chord, "played")
+
+const pick_up = Meaning {
+  command: Command(:take, :bow),
+  needs: [bow_down, unplayed],
+  makes: [bow_held],
+  story: "He picks it up.",
+}
+
+const play = Meaning {
+  command: Command(:strike, :chord),
+  needs: [bow_held],
+  makes: [played],
+  story: "He plays.",
+}
+
+const bend = Meaning { command: Command(:take, :bow), needs: [played], story: "He bends." }
+
+const recital = Dream {
+  opening: "",
+  start: [bow_down, unplayed],
+  wish: "",
+  peace: [played],
+  meanings: [pick_up, play, bend],
+}
+
+fn reading(facts: [Fact], command: Command) -> Reading { recital.read(Scene { facts }, command) }
+
+test "the same words mean different things as the scene changes" {
+  expect reading([bow_down, unplayed], Command(:take, :bow)) == :obeyed(pick_up)
+  expect reading([bow_held, played], Command(:take, :bow)) == :obeyed(bend)
+}
+
+test "a command that comes too early names what's in its way" {
+  expect reading(recital.start, Command(:strike, :chord)) == :blocked(:bow)
+}
+
+test "a command that the dream has no use for is meaningless" {
+  expect reading(recital.start, Command(:strike, :bow)) == :meaningless
+}
+
+test "a change replaces the fact about its noun, and keeps the order" {
+  scene = Scene { facts: recital.start }
+  expect scene.changed_by([bow_held]).facts == [bow_held, unplayed]
+  expect scene.changed_by([played, bow_held]).facts == [bow_held, played]
+  expect scene.changed_by([]) == scene
+}
