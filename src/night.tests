@@ -1,0 +1,42 @@
+import ./sample { blowing, hall_only, nonsense, raise_wind, ship_only, take_bow, untaken }
+
+fn night_after(commands: [Command]) -> Night {
+  var night = sample.chapter.start()
+  for command in commands { night = sample.chapter.obey(night, command) }
+  night
+}
+
+fn sleep_after(commands: [Command]) -> (Sleep, Sleep) {
+  night = night_after(commands)
+  (night.ship.sleep, night.hall.sleep)
+}
+
+test "both dreams read a command before either changes" {
+  // If either went first, its wind would stop the other from understanding.
+  windy = Sleeper { scene: Scene { facts: [blowing, untaken] }, sleep: :deep }
+  expect night_after([raise_wind]) == Night { ship: windy, hall: windy }
+}
+
+test "a command that only one dream understands stirs the other sleeper" {
+  expect sleep_after([ship_only]) == (:deep, :light)
+  expect sleep_after([hall_only]) == (:light, :deep)
+  expect sleep_after([hall_only, raise_wind, hall_only]) == (:restless, :deep)
+}
+
+test "a command that neither understands changes nothing" {
+  expect night_after([nonsense]) == night_after([])
+}
+
+test "the third stir wakes a sleeper" {
+  command = each(ship_only, hall_only)
+  expect sample.chapter.outcome(night_after([command, command])) == :dreaming
+  expect sample.chapter.outcome(night_after([command, command, command])) == :woken
+}
+
+test "peace takes both dreams, with both sleepers asleep" {
+  won = night_after([raise_wind, take_bow])
+  expect sample.chapter.outcome(won) == :at_peace
+  expect sample.chapter.outcome(Night { ..won, hall: night_after([]).hall }) == :dreaming
+  expect sample.chapter.outcome(Night { ..won, hall: Sleeper { ..won.hall, sleep: :awake } })
+    == :woken
+}
