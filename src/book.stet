@@ -1,0 +1,5 @@
+// The chapters that come with the game, in the order of the night.
+import ./chapters/tuning
+import ./night { Chapter }
+
+pub const chapters: List<Chapter> = [tuning.chapter]
