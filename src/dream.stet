@@ -44,7 +44,7 @@ pub data Dream {
 
 pub type Reading =
   | obeyed(Meaning)
-  | blocked(Noun)  // It could mean something, if this thing stood differently.
+  | blocked(Fact)  // It could mean something, if it weren't for this.
   | meaningless
 
 pub fn Reading.makes_sense(self) -> Bool { self is :obeyed(_) }
@@ -67,12 +67,13 @@ pub fn Dream.read(self, scene: Scene, command: Command) -> Reading {
   fitting =
     @meanings.first_where(meaning => meaning.command == command and scene.has_all(meaning.needs))
   if fitting is some(meaning) { return :obeyed(meaning) }
-  if @obstacle(scene, command) is some(noun) { :blocked(noun) } else { :meaningless }
+  if @obstacle(scene, command) is some(fact) { :blocked(fact) } else { :meaningless }
 }
 
-// Returns a thing that stands in the way of the meaning that comes nearest to fitting.
-fn Dream.obstacle(self, scene: Scene, command: Command) -> Noun? {
+// Returns a fact that stands in the way of the meaning that comes nearest to fitting.
+fn Dream.obstacle(self, scene: Scene, command: Command) -> Fact? {
   candidates = @meanings.filter(meaning => meaning.command == command)
   nearest = try candidates.min_by(meaning => meaning.needs.count(need => not scene.facts.has(need)))
-  nearest.needs.first_where(need => not scene.facts.has(need))?.noun
+  unmet = try nearest.needs.first_where(need => not scene.facts.has(need))
+  scene.facts.first_where(fact => fact.noun == unmet.noun)
 }

@@ -35,7 +35,7 @@ test "the same words mean different things as the scene changes" {
 }
 
 test "a command that comes too early names what's in its way" {
-  expect reading(recital.start, Command(:strike, :chord)) == :blocked(:bow)
+  expect reading(recital.start, Command(:strike, :chord)) == :blocked(bow_down)
 }
 
 test "a command that the dream has no use for is meaningless" {

@@ -27,7 +27,7 @@ const cord_driven = Fact(:chord, "driven into the seam")
 const ship = Dream {
   opening: "Mara is alone on a small ship. Somewhere forward, the sea is letting itself in.",
   start: [bow_leaking, pitch_hard, cord_hanging],
-  wish: "To hammer tarred cord into the leak, then sit in the bow.",
+  wish: "to hammer tarred cord into the leak, then sit in the bow.",
   peace: [bow_perch],
   meanings: [
     Meaning {
@@ -85,7 +85,7 @@ const chord_played = Fact(:chord, "glowing in the rafters")
 const hall = Dream {
   opening: "Ivo is on stage with a violin that he has never seen before. Nine hundred people wait.",
   start: [bow_on_chair, pitch_silent, chord_unplayed],
-  wish: "To tune the violin, play one true chord, and take his bow.",
+  wish: "to tune the violin, play one true chord, and take his bow.",
   peace: [bow_taken],
   meanings: [
     Meaning {

@@ -1,0 +1,118 @@
+// One half of the screen, with a sleeper and their dream.
+import extra/term_ui as ui
+import extra/tui { Color, Run, Style }
+import ./dream { Dream, Fact, Reading }
+import ./game { Game }
+import ./night { Night, Readings, Sleep, Sleeper }
+import ./words { Noun }
+
+pub table Side | sleeper_name: Str | place: Str     | color: Color {
+  ship         | "Mara"            | "ship"         | :cyan
+  hall         | "Ivo"             | "concert hall" | :yellow
+}
+
+fn Side.other(self) -> Side {
+  if self is :ship { :hall } else { :ship }
+}
+
+fn Side.dream(self, game: Game) -> read Dream {
+  if self is :ship { game.chapter.ship } else { game.chapter.hall }
+}
+
+fn Side.sleeper(self, night: Night) -> read Sleeper {
+  if self is :ship { night.ship } else { night.hall }
+}
+
+fn Side.reading(self, readings: Readings) -> read Reading {
+  if self is :ship { readings.ship } else { readings.hall }
+}
+
+fn Side.spelling(self, noun: Noun) -> Text {
+  if self is :ship { noun.aboard } else { noun.name }
+}
+
+const noun_columns = 7
+
+table sleep_label(sleep: Sleep) -> Str {
+  :deep     => "○○○ fast asleep"
+  :light    => "●○○ stirring"
+  :restless => "●●○ nearly awake"
+  :awake    => "●●● awake"
+}
+
+// `chosen` is the noun of the command that's about to be said.
+pub fn show(side: Side, game: Game, chosen: Noun?) {
+  title = "{side.sleeper_name} dreams of a {side.place}"
+  sleeper = side.sleeper(game.now.night)
+  ui.panel(
+    title,
+    width: :fill,
+    height: :fill,
+    padding: (1, 0),
+    border_style: Style { color: side.color },
+    () => {
+      ui.label(sleep_label(sleeper.sleep), align: :right)
+      for fact in sleeper.scene.facts { show_fact(side, game, fact, chosen == fact.noun) }
+      ui.label("")
+      show_story(side, game)
+      ui.spacer()
+      show_wish(side, game)
+    },
+  )
+}
+
+// A fact that has just changed is bold. If the other dream changed it, it has that dream's color.
+fn show_fact(side: Side, game: Game, fact: Fact, is_chosen: Bool) {
+  var style = Style {}
+  if game.now.heard is some(heard) {
+    if side.reading(heard.readings).makes().has(fact) { style = Style { bold: true } }
+    if side.other().reading(heard.readings).spills().has(fact) {
+      style = Style { bold: true, color: side.other().color }
+    }
+  }
+
+  ui.row(() => {
+    noun = Run {
+      text: side.spelling(fact.noun),
+      style: Style { color: side.color, reverse: is_chosen },
+    }
+
+    ui.styled_text([noun], wraps: false, width: :fixed(noun_columns))
+    ui.text(fact.text, style, width: :fill)
+  })
+}
+
+fn show_story(side: Side, game: Game) {
+  prose = Style { italic: true }
+  heard = game.now.heard else return ui.text(side.dream(game).opening, prose)
+  own = side.reading(heard.readings)
+  other = side.other().reading(heard.readings)
+  sleeper = side.sleeper(game.now.night)
+  match own {
+    :obeyed(meaning) => ui.text(meaning.story, prose)
+    :blocked(fact) => ui.text("Not while {sentence(side, fact)}.", prose)
+    :meaningless => ui.text("Those words mean nothing here.", prose)
+  }
+
+  if other.makes_sense() and not own.makes_sense() {
+    what = if sleeper.sleep is :awake { "wakes" } else { "stirs" }
+    ui.text("Left out, {side.sleeper_name} {what}.", Style { color: :red, bold: true })
+  }
+
+  if not other.spills().is_empty() {
+    ui.text("≈ The {side.other().place} spills in.", Style { color: side.other().color })
+  }
+}
+
+fn sentence(side: Side, fact: Fact) -> Text {
+  "the {side.spelling(fact.noun)} {if fact.noun.is_plural { "are" } else { "is" }} {fact.text}"
+}
+
+fn show_wish(side: Side, game: Game) {
+  written = side.dream(game)
+  if side.sleeper(game.now.night).scene.has_all(written.peace) {
+    ui.text("★ This dream is at peace.", Style { color: :green, bold: true })
+  } else {
+    ui.text("Wish: {written.wish}", Style { color: side.color })
+  }
+}

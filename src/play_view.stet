@@ -1,0 +1,112 @@
+// The screen of a chapter, with the two dreams side by side and the words below them.
+import extra/term_ui as ui
+import extra/tui { Run, Style }
+import ./dream_view { Side }
+import ./game { Game }
+import ./play { Play }
+import ./words { Noun, Verb }
+
+const muted = Style { dim: true }
+
+pub fn show(edit play: Play) {
+  show_heading(play.game)
+  ui.row(
+    height: :fill,
+    () => for side in Side.all { dream_view.show(side, play.game, chosen_noun(play)) },
+  )
+  ui.column(height: :fixed(3), padding: (1, 0), () => match play.game.outcome() {
+    :dreaming => show_words(play)
+    :at_peace => ui.text(play.game.chapter.ending, Style { color: :green })
+    :woken => show_waking(play)
+  })
+
+  handle_keys(edit play)
+}
+
+fn handle_keys(edit play: Play) {
+  if play.draft is :ready(_) and ui.is_pressed(:enter, help: "say") { play.say() }
+  if play.draft is not :empty and ui.is_pressed(:backspace, help: "erase") { play.erase_word() }
+  if ui.is_pressed(:char('u'), help: "undo") or ui.is_pressed(:char('U')) { play.undo() }
+  if ui.is_pressed(:char('x'), help: "start over") or ui.is_pressed(:char('X')) {
+    play.start_over()
+  }
+
+  if play.game.outcome() is :dreaming {
+    ui.on_event(event => {
+      :key(:char(letter), :plain) = event else return false
+      if letter.lower_ascii() is not 'a'..='z' { return false }
+      play.type_letter(letter)
+      true
+    })
+  }
+}
+
+fn show_heading(game: Game) {
+  ui.row(gap: 1, padding: (1, 0), () => {
+    ui.label(game.chapter.title, Style { bold: true })
+    ui.label("· {game.chapter.hour}", muted)
+    ui.spacer()
+    if game.now.heard is some(heard) { ui.label("You whisper, “{heard.command}.”") }
+  })
+}
+
+fn chosen_verb(play: Play) -> Verb? {
+  match play.draft {
+    :empty => none
+    :begun(verb) => verb
+    :ready(command) => command.verb
+  }
+}
+
+fn chosen_noun(play: Play) -> Noun? {
+  if play.draft is :ready(command) { command.noun } else { none }
+}
+
+fn show_words(play: Play) {
+  chapter = play.game.chapter
+  ui.row(gap: 2, () => {
+    ui.label("verbs", muted)
+    for verb in chapter.verbs {
+      show_word(verb.name, play.draft is :empty, chosen_verb(play) == verb)
+    }
+  })
+
+  ui.row(gap: 2, () => {
+    ui.label("nouns", muted)
+    for noun in chapter.nouns() {
+      show_word(noun.name, play.draft is :begun(_), chosen_noun(play) == noun)
+    }
+  })
+
+  match play.draft {
+    :empty => show_prompt(play, "…", "Press a verb's first letter.")
+    :begun(verb) => show_prompt(play, "{verb.name} the …", "Press a noun's first letter.")
+    :ready(command) => show_prompt(play, "{command}", "Press Enter to say it.")
+  }
+}
+
+fn show_word(word: Str, is_offered: Bool, is_chosen: Bool) {
+  style = Style { dim: not is_offered and not is_chosen, reverse: is_chosen }
+  initial = Style { ..style, bold: is_offered, underline: is_offered }
+  ui.styled_text(
+    [Run { text: word[..1], style: initial }, Run { text: word[1..], style }],
+    wraps: false,
+  )
+}
+
+fn show_prompt(play: Play, typed: Str, advice: Str) {
+  ui.row(gap: 3, () => {
+    ui.label("> {typed}", Style { bold: true })
+    if play.notice.is_empty() { ui.label(advice, muted) } else { show_notice(play) }
+  })
+}
+
+fn show_notice(play: Play) { ui.label(play.notice, Style { color: :magenta, bold: true }) }
+
+fn show_waking(play: Play) {
+  side: Side = if play.game.now.night.ship.sleep is :awake { :ship } else { :hall }
+  ui.text(
+    "{side.sleeper_name} sits up in the dark, and both dreams come apart. But words can be unsaid here: press u.",
+    Style { color: :red },
+  )
+}

@@ -1,0 +1,47 @@
+import ./book
+
+// Returns the text of the first chapter's screen after these keys are typed.
+fn screen_after(keys: Str) -> Text {
+  var play = Play(book.chapters[0]), session = ui.Session.new((80, 23))
+  session.send_keys(keys)
+  session.render((edit provider) => with ui.View = edit provider { show(edit play) }).text()
+}
+
+test "two letters make a command, and nothing happens until Enter" {
+  expect screen_after("t").contains("> take the …")
+  expect screen_after("TB").contains("> take the bow")
+  expect screen_after("tb").contains("lying across a chair")
+  expect screen_after("t\r") == screen_after("t")
+}
+
+test "Backspace erases a word" {
+  expect screen_after("tb\x7f") == screen_after("t")
+  expect screen_after("tb\x7f\x7f\x7f") == screen_after("")
+}
+
+test "a letter that begins no word is explained" {
+  expect screen_after("z").contains("No verb here begins with z.")
+  expect screen_after("tz").contains("No noun here begins with z.")
+}
+
+test "the same words do different things on the two halves" {
+  expect screen_after("tb\r")
+    .lines()
+    .any(
+      line => line.contains("She takes her place in the bow")
+        and line.contains("He picks up the bow")
+    )
+}
+
+test "a sleeper who is left out is shown stirring, and why" {
+  screen = screen_after("sb\r")
+  expect screen.contains("Not while the bow is lying") and screen.contains("Left out, Ivo stirs.")
+  expect screen_after("sb\rsb\rsb\r").contains("Ivo sits up in the dark")
+}
+
+test "undo brings back the whole screen" {
+  expect screen_after("tb\rtc\ru") == screen_after("tb\r")
+  expect screen_after("sb\rsb\rsb\ruuuu") == screen_after("")
+  expect screen_after("tc\rx") == screen_after("")
+  expect screen_after("tc\rxu") == screen_after("tc\r")
+}
