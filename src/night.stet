@@ -37,6 +37,8 @@ pub data Sleeper { scene: Scene, sleep: Sleep }
 // All that a command can change.
 pub data Night { ship: Sleeper, hall: Sleeper }
 
+pub fn Night.stirs(self) -> Int { @ship.sleep.stirs + @hall.sleep.stirs }
+
 pub fn Chapter.start(self) -> Night {
   Night {
     ship: Sleeper { scene: Scene { facts: @ship.start }, sleep: @sleep },

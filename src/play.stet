@@ -1,5 +1,6 @@
 // A game, and the command that the player is putting together for it, one key for each word.
 import ./game { Game }
+import ./hints
 import ./night { Chapter }
 import ./words { Command, Noun, Verb }
 
@@ -59,6 +60,16 @@ pub fn Play.undo(edit self) {
 pub fn Play.start_over(edit self) {
   @game.start_over()
   @set_draft(:empty)
+}
+
+// A hint fills in the command, and leaves it to the player to say it.
+pub fn Play.ask_for_hint(edit self) {
+  match hints.advise(@game) {
+    :say(command) => (@draft, @notice) = (:ready(command), "Try this. Press Enter to say it.")
+    :undo(turns) => (@draft, @notice) =
+      (:empty, "There's no peace this way. Undo {turns.with_noun("turn", "turns")}.")
+    :finished => {}
+  }
 }
 
 fn Play.set_draft(edit self, draft: Draft) {

@@ -31,6 +31,10 @@ fn handle_keys(edit play: Play) {
     play.start_over()
   }
 
+  if play.game.outcome() is not :at_peace and ui.is_pressed(:char('?'), help: "hint") {
+    play.ask_for_hint()
+  }
+
   if play.game.outcome() is :dreaming {
     ui.on_event(event => {
       :key(:char(letter), :plain) = event else return false
@@ -109,4 +113,5 @@ fn show_waking(play: Play) {
     "{side.sleeper_name} sits up in the dark, and both dreams come apart. But words can be unsaid here: press u.",
     Style { color: :red },
   )
+  show_notice(play)
 }

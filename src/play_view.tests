@@ -45,3 +45,10 @@ test "undo brings back the whole screen" {
   expect screen_after("tc\rx") == screen_after("")
   expect screen_after("tc\rxu") == screen_after("tc\r")
 }
+
+test "? fills in a command, or says how far to undo" {
+  expect screen_after("?").contains("> take the bow")
+  expect screen_after("?\r".repeat(6)).count("This dream is at peace.") == 2
+  expect screen_after("sb\rsb\r?").contains("Undo 1 turn.")
+  expect screen_after("sb\rsb\rsb\r?").contains("Undo 2 turns.")
+}

@@ -1,0 +1,59 @@
+import ./book
+import ./dream { Dream, Meaning }
+import ./sample { blowing, calm, nonsense, raise_wind, ship_only, take_bow }
+
+test "the advice is the next command of the quietest way" {
+  var game = Game(sample.chapter)
+  for command in [raise_wind, take_bow] {
+    expect advise(game) == :say(command)
+    game.say(command)
+  }
+
+  expect advise(game) == :finished
+}
+
+// Returns the sample chapter, with one more meaning that the ship tries first.
+fn sample_with(meaning: Meaning) -> Chapter {
+  ship = sample.chapter.ship
+  Chapter { ..sample.chapter, ship: Dream { ..ship, meanings: [meaning] + ship.meanings } }
+}
+
+test "a quiet way is better than a short one" {
+  shortcut = Meaning {
+    command: ship_only,
+    makes: [sample.taken],
+    spills: [sample.taken],
+    story: "",
+  }
+
+  expect advise(Game(sample_with(shortcut))) == :say(raise_wind)
+  expect fewest_stirs(sample_with(shortcut)) == 0
+}
+
+test "in a dead end, the advice is to undo just as far as the mistake" {
+  // Once the ship has a wind of its own, it can never send one to the hall.
+  var game =
+    Game(sample_with(Meaning { command: ship_only, needs: [calm], makes: [blowing], story: "" }))
+  for command in [nonsense, ship_only, nonsense, take_bow] { game.say(command) }
+  expect game.outcome() == :dreaming and advise(game) == :undo(3)
+}
+
+test "after any play in any chapter, the hints lead to peace and wake nobody" (
+  number: u8,
+  choices: List<u8>,
+) {
+  var game = Game(book.chapters[number % book.chapters.size])
+  commands = game.chapter.commands()
+  for choice in choices { game.say(commands[choice % commands.size]) }
+
+  if advise(game) is :undo(turns) {
+    for _ in 0..turns { game.undo() }
+  }
+
+  while advise(game) is :say(command) {
+    game.say(command)
+    expect game.outcome() != :woken
+  }
+
+  expect game.outcome() == :at_peace
+}
