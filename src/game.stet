@@ -19,6 +19,10 @@ pub fn Game.new(chapter: Chapter) -> Game {
 
 pub fn Game.outcome(self) -> Outcome { @chapter.outcome(@now.night) }
 
+pub fn Game.stirs(self) -> Int { @now.night.stirs() - @chapter.start().stirs() }
+
+pub fn Game.is_quietest(self) -> Bool { @stirs() == @chapter.fewest_stirs }
+
 // Once the chapter has ended, either way, nobody is listening.
 pub fn Game.say(edit self, command: Command) {
   claim if (old self).outcome() is :dreaming {

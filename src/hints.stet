@@ -28,12 +28,6 @@ fn quietest_route(chapter: Chapter, from: Night) -> Route? {
   wins.min_by(route => route.end.stirs())
 }
 
-pub fn fewest_stirs(chapter: Chapter) -> Int {
-  start = chapter.start()
-  route = quietest_route(chapter, start) else panic("every chapter has a solution")
-  route.end.stirs() - start.stirs()
-}
-
 pub type Advice = say(Command) | undo(turns: Int) | finished
 
 pub fn advise(game: Game) -> Advice {

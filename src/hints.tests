@@ -12,6 +12,17 @@ test "the advice is the next command of the quietest way" {
   expect advise(game) == :finished
 }
 
+fn fewest_stirs(chapter: Chapter) -> Int {
+  start = chapter.start()
+  route = quietest_route(chapter, start) else panic("every chapter has a solution")
+  route.end.stirs() - start.stirs()
+}
+
+test "each chapter knows how quietly it can be finished" {
+  chapter = book.chapters[each(0..book.chapters.size)]
+  expect chapter.fewest_stirs == fewest_stirs(chapter)
+}
+
 // Returns the sample chapter, with one more meaning that the ship tries first.
 fn sample_with(meaning: Meaning) -> Chapter {
   ship = sample.chapter.ship

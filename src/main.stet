@@ -6,9 +6,9 @@ import io
 import screen_io { ScreenIo }
 import terminal
 import extra/term_ui as ui
+import ./app { App }
 import ./book
-import ./play { Play }
-import ./play_view
+import ./view
 
 // A word adventure where each command is obeyed in two dreams at once.
 data Options is cli.Cli {}
@@ -16,13 +16,13 @@ data Options is cli.Cli {}
 // How long the program has to finish after a signal such as SIGTERM.
 const time_to_stop = 5s
 
+const keys_only = ui.Options { uses_mouse: false, uses_alt: false }
+
 // Takes over the terminal, runs the view until it ends, and then puts the terminal back.
-fn run_on_screen(edit app: Play) -> ui.Ending {
+fn run_on_screen(edit app: App) -> ui.Ending {
   (ending, received) = terminal.full_screen(time_to_stop, screen => with ScreenIo = screen.io() {
-    ui.run(edit app, (edit draft, edit provider) => with ui.View = edit provider {
-      play_view.show(edit draft)
-      if ui.is_pressed(:escape, help: "quit") { ui.quit() }
-      ui.key_help()
+    ui.run(edit app, keys_only, (edit draft, edit provider) => with ui.View = edit provider {
+      view.show(edit draft)
     })
   })
 
@@ -33,7 +33,7 @@ fn run_on_screen(edit app: Play) -> ui.Ending {
 
 fn main() -> u8 {
   _ = cli.read<Options>("two-sleepers") catch e { return cli.report(e) }
-  var app = Play(book.chapters[0])
+  var app = App(book.chapters)
   ending = run_on_screen(edit app) catch e {
     return io.report(1, "two-sleepers: can't use the terminal: {e}")
   }

@@ -10,11 +10,12 @@ with Env = FakeEnv.new(),
   Stdout, Console = FakeStdout.new(),
   Terminal = FakeTerminal.new()
 
-test "Escape quits, and the terminal is put back" {
+test "q quits from the list, and the terminal is put back" {
   // If the key were lost, the program would rightly keep running.
   run_as_written()
-  Stdin.after(1s, "tb\r")
+  Stdin.after(1s, "\rtb\r")
   Stdin.after(2s, "\x1b")
+  Stdin.after(3s, "q")
   expect main() == 0 and Terminal.mode is :normal
   expect Stdout.out.contains("picks up the bow")
 }

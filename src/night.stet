@@ -10,6 +10,8 @@ pub data Chapter {
   hall: Dream,
   // How soundly both sleep at the start.
   sleep: Sleep = :deep,
+  // The stirs in its quietest solution, which a test checks by searching.
+  fewest_stirs: Size,
   ending: Text,
 }
 

@@ -16,7 +16,7 @@ pub fn show(edit play: Play) {
   )
   ui.column(height: :fixed(3), padding: (1, 0), () => match play.game.outcome() {
     :dreaming => show_words(play)
-    :at_peace => ui.text(play.game.chapter.ending, Style { color: :green })
+    :at_peace => show_ending(play.game)
     :woken => show_waking(play)
   })
 
@@ -106,6 +106,16 @@ fn show_prompt(play: Play, typed: Str, advice: Str) {
 }
 
 fn show_notice(play: Play) { ui.label(play.notice, Style { color: :magenta, bold: true }) }
+
+fn show_ending(game: Game) {
+  ui.text(game.chapter.ending, Style { color: :green })
+  stirs = game.stirs().with_noun("stir", "stirs")
+  if game.is_quietest() {
+    ui.label("★★ {stirs}. There's no quieter way.")
+  } else {
+    ui.label("★ {stirs}. It can be done with {game.chapter.fewest_stirs}.")
+  }
+}
 
 fn show_waking(play: Play) {
   side: Side = if play.game.now.night.ship.sleep is :awake { :ship } else { :hall }

@@ -37,5 +37,6 @@ pub const chapter = Chapter {
   verbs: [:raise, :strike, :take],
   ship: windy_dream(ship_only),
   hall: windy_dream(hall_only),
+  fewest_stirs: 0,
   ending: "",
 }

@@ -9,6 +9,7 @@ pub const chapter = Chapter {
   verbs: [:take, :strike],
   ship,
   hall,
+  fewest_stirs: 1,
   ending: "The sea hushes along a dry hull, and it sounds just like applause. In a small bedroom, two people breathe out at the same time.",
 }
 

@@ -1,0 +1,74 @@
+// The list of chapters, and the keys that lead between it and a chapter.
+import extra/term_ui as ui
+import extra/tui { Run, Style }
+import ./app { App }
+import ./dream_view { Side }
+import ./game { Game }
+import ./play_view
+
+// On a larger terminal, the game stays this size, in the middle.
+const max_columns = 100
+const max_rows = 26
+
+const introduction = "Mara dreams of a ship, and Ivo of a concert hall. Both obey every word that you whisper, each in their own way. Bring both dreams to peace at once."
+
+const warning = "If a command makes sense in only one dream, the other sleeper stirs. At ●●● they wake. You can always undo."
+
+pub fn show(edit app: App) {
+  ui.with_size((columns, rows) => {
+    margins = (max(columns - max_columns, 0) / 2, max(rows - max_rows, 0) / 2)
+    ui.column(height: :fill, padding: margins, () => {
+      if app.is_playing { show_chapter(edit app) } else { show_contents(edit app) }
+      ui.column(padding: (1, 0), () => ui.key_help())
+    })
+  })
+}
+
+fn show_chapter(edit app: App) {
+  is_won = app.plays[app.selected].game.outcome() is :at_peace
+  if is_won and ui.is_pressed(:enter, help: "go on") { app.go_on() }
+  play_view.show(edit app.plays[app.selected])
+
+  // There's no q here, since it's also the first letter of a word.
+  if ui.is_pressed(:escape, help: "chapters") { app.is_playing = false }
+}
+
+fn show_contents(edit app: App) {
+  ui.row(height: :fill, padding: (1, 1), () => {
+    ui.spacer()
+    ui.column(width: :fixed(58), gap: 1, () => {
+      show_title()
+      ui.text(introduction)
+      ui.text(warning)
+      app.selected =
+        ui.list("chapters", app.plays.size, app.selected, at => show_entry(app.plays[at].game))
+    })
+
+    ui.spacer()
+  })
+
+  if ui.is_pressed(:enter, help: "dream") { app.is_playing = true }
+  if ui.is_pressed(:char('q'), help: "quit") or ui.is_pressed(:char('Q')) { ui.quit() }
+}
+
+fn show_title() {
+  first = Run { text: "Two Sleepers, ", style: Style { color: Side.ship.color, bold: true } }
+  second = Run { text: "One Dream", style: Style { color: Side.hall.color, bold: true } }
+  ui.styled_text([first, second], align: :center)
+}
+
+fn show_entry(game: Game) {
+  ui.row(padding: (1, 0), () => {
+    ui.label(game.chapter.hour, width: :fixed(16))
+    ui.label(game.chapter.title, Style { bold: true }, width: :fill)
+    ui.label(progress(game))
+  })
+}
+
+fn progress(game: Game) -> Str {
+  match game.outcome() {
+    :dreaming => if game.now.heard is none { "" } else { "dreaming" }
+    :woken => "awake"
+    :at_peace => if game.is_quietest() { "★★ perfect peace" } else { "★ at peace" }
+  }
+}
