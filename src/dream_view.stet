@@ -4,6 +4,7 @@ import extra/tui { Color, Run, Style }
 import ./dream { Dream, Fact, Reading }
 import ./game { Game }
 import ./night { Night, Readings, Sleep, Sleeper }
+import ./pictures
 import ./words { Noun }
 
 pub table Side | sleeper_name: Str | place: Str     | color: Color {
@@ -31,17 +32,24 @@ fn Side.spelling(self, noun: Noun) -> Text {
   if self is :ship { noun.aboard } else { noun.name }
 }
 
+fn Side.is_at_peace(self, game: Game) -> Bool {
+  sleeper = @sleeper(game.now.night)
+  sleeper.sleep is not :awake and sleeper.scene.has_all(@dream(game).peace)
+}
+
 const noun_columns = 7
 
-table sleep_label(sleep: Sleep) -> Str {
-  :deep     => "○○○ fast asleep"
-  :light    => "●○○ stirring"
-  :restless => "●●○ nearly awake"
-  :awake    => "●●● awake"
+// A dream's text needs this many rows at 80 columns, and comes before its pictures.
+const text_rows = 13
+
+table sleep_color(sleep: Sleep) -> Color {
+  :deep               => :green
+  :light              => :usual
+  :restless or :awake => :red
 }
 
 // `chosen` is the noun of the command that's about to be said.
-pub fn show(side: Side, game: Game, chosen: Noun?) {
+pub fn show(side: Side, game: Game, chosen: Noun?, is_offbeat: Bool) {
   title = "{side.sleeper_name} dreams of a {side.place}"
   sleeper = side.sleeper(game.now.night)
   ui.panel(
@@ -50,15 +58,38 @@ pub fn show(side: Side, game: Game, chosen: Noun?) {
     height: :fill,
     padding: (1, 0),
     border_style: Style { color: side.color },
-    () => {
-      ui.label(sleep_label(sleeper.sleep), align: :right)
+    () => ui.component(side.name, () => ui.with_size((_, rows) => {
+      show_pictures(side, game, is_offbeat, has_room: rows >= text_rows + pictures.rows)
       for fact in sleeper.scene.facts { show_fact(side, game, fact, chosen == fact.noun) }
       ui.label("")
       show_story(side, game)
       ui.spacer()
       show_wish(side, game)
-    },
+    })),
   )
+}
+
+fn show_pictures(side: Side, game: Game, is_offbeat: Bool, has_room: Bool) {
+  sleep = side.sleeper(game.now.night).sleep
+  sleep_style = Style { color: sleep_color(sleep) }
+  if not has_room {
+    return ui.label(pictures.meter(sleep), sleep_style, align: :right)
+  }
+
+  scenery = match side {
+    :ship => pictures.ship(side.is_at_peace(game), is_offbeat)
+    :hall => pictures.hall(side.is_at_peace(game), is_offbeat)
+  }
+
+  ui.row(height: :fixed(pictures.rows), () => {
+    ui.column(() => for line in scenery { ui.label(line, Style { color: side.color, dim: true }) })
+    ui.column(
+      width: :fill,
+      () => for line in pictures.sleeper(sleep, is_offbeat) {
+        ui.label(line, sleep_style, align: :center)
+      },
+    )
+  })
 }
 
 // A fact that has just changed is bold. If the other dream changed it, it has that dream's color.
@@ -109,10 +140,9 @@ fn sentence(side: Side, fact: Fact) -> Text {
 }
 
 fn show_wish(side: Side, game: Game) {
-  written = side.dream(game)
-  if side.sleeper(game.now.night).scene.has_all(written.peace) {
+  if side.is_at_peace(game) {
     ui.text("★ This dream is at peace.", Style { color: :green, bold: true })
   } else {
-    ui.text("Wish: {written.wish}", Style { color: side.color })
+    ui.text("Wish: {side.dream(game).wish}", Style { color: side.color })
   }
 }

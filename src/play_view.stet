@@ -8,11 +8,19 @@ import ./words { Noun, Verb }
 
 const muted = Style { dim: true }
 
+// How often the pictures move.
+const beat = 1200ms
+
 pub fn show(edit play: Play) {
+  _ = ui.every("beat", beat)
+  is_offbeat = ui.elapsed().ms() / beat.ms() % 2 == 1
+
   show_heading(play.game)
   ui.row(
     height: :fill,
-    () => for side in Side.all { dream_view.show(side, play.game, chosen_noun(play)) },
+    () => for side in Side.all {
+      dream_view.show(side, play.game, chosen_noun(play), is_offbeat)
+    },
   )
   ui.column(height: :fixed(3), padding: (1, 0), () => match play.game.outcome() {
     :dreaming => show_words(play)

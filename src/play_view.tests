@@ -1,10 +1,14 @@
 import ./book
 
+fn render(edit session: ui.Session, edit play: Play) -> Text {
+  session.render((edit provider) => with ui.View = edit provider { show(edit play) }).text()
+}
+
 // Returns the text of the first chapter's screen after these keys are typed.
 fn screen_after(keys: Str) -> Text {
   var play = Play(book.chapters[0]), session = ui.Session.new((80, 23))
   session.send_keys(keys)
-  session.render((edit provider) => with ui.View = edit provider { show(edit play) }).text()
+  render(edit session, edit play)
 }
 
 test "two letters make a command, and nothing happens until Enter" {
@@ -51,4 +55,18 @@ test "? fills in a command, or says how far to undo" {
   expect screen_after("?\r".repeat(6)).count("This dream is at peace.") == 2
   expect screen_after("sb\rsb\r?").contains("Undo 1 turn.")
   expect screen_after("sb\rsb\rsb\r?").contains("Undo 2 turns.")
+}
+
+test "the pictures move as time passes, and the game doesn't" {
+  var play = Play(book.chapters[0]), session = ui.Session.new((80, 23))
+  first = render(edit session, edit play)
+  session.advance(beat)
+  expect render(edit session, edit play) != first and play == Play(book.chapters[0])
+}
+
+test "a short terminal loses the pictures, and keeps the meters and the wishes" {
+  var play = Play(book.chapters[0]), session = ui.Session.new((80, 18))
+  screen = render(edit session, edit play)
+  expect not screen.contains("( -.- )")
+  expect screen.count("fast asleep") == 2 and screen.count("Wish:") == 2
 }
