@@ -1,4 +1,8 @@
+import extra/term_ui as ui
+import ./app { App }
 import ./game { Game }
+import ./night { Night, Outcome, Readings }
+import ./view
 
 // A way through each chapter, written by hand.
 const walkthroughs: List<Text> = [
@@ -23,4 +27,65 @@ test "every noun is one thing in each dream" {
   chapter = chapters[each(0..chapters.size)]
   expect chapter.hall.start.map(fact => fact.noun) == chapter.nouns()
   expect Set.of(chapter.nouns()).size == chapter.nouns().size
+}
+
+test "every command can be typed by its initials" {
+  chapter = chapters[each(0..chapters.size)]
+  for command in chapter.commands() {
+    for spelling in [command.noun.name, command.noun.aboard] {
+      screen = screen_after(chapter, "{command.verb.name[..1]}{spelling[..1]}\r")
+      expect screen.contains("You whisper, “{command}.”")
+    }
+  }
+}
+
+fn screen_after(chapter: Chapter, keys: Str) -> Text {
+  var app = App([chapter]), session = ui.Session.new((80, 24))
+  session.send_keys("\r{keys}")
+  session.render((edit provider) => with ui.View = edit provider { view.show(edit app) }).text()
+}
+
+// Tries every command in every night that can be reached. Returns each different thing that can
+// happen, with keys that make it happen.
+fn explore(chapter: Chapter) -> Map<(Readings, Outcome), Text> {
+  var events = Map<(Readings, Outcome), Text>()
+  var seen = Set.of([chapter.start()]), waiting = Deque<(Night, Text)>()
+  waiting.push_back((chapter.start(), ""))
+  while waiting.pop_front() is some((before, earlier_keys)) {
+    for command in chapter.commands() {
+      after = chapter.obey(before, command)
+      keys = "{earlier_keys}{command.verb.name[..1]}{command.noun.name[..1]}\r"
+      event = (chapter.read(before, command), chapter.outcome(after))
+      if not events.has(event) { events[event] = keys }
+      if event.1 is :dreaming and not seen.has(after) {
+        seen.add(after)
+        waiting.push_back((after, keys))
+      }
+    }
+  }
+
+  events
+}
+
+test "every meaning that's written can be found by a player" {
+  chapter = chapters[each(0..chapters.size)]
+  found = explore(chapter).keys().map(((readings, _)) => readings)
+  for meaning in chapter.ship.meanings {
+    expect found.any(readings => readings.ship == :obeyed(meaning))
+  }
+
+  for meaning in chapter.hall.meanings {
+    expect found.any(readings => readings.hall == :obeyed(meaning))
+  }
+}
+
+test "whatever happens, all of its text fits on 80 by 24" {
+  set_time_limit(120s)
+  chapter = chapters[each(0..chapters.size)]
+  for keys in [""] + explore(chapter).values() {
+    // Text that's cut off ends in an ellipsis, as the empty prompt does.
+    screen = screen_after(chapter, keys)
+    expect screen.count("…") == screen.count("> …")
+    expect screen.count("Wish:") + screen.count("This dream is at peace.") == 2
+  }
 }
