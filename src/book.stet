@@ -1,5 +1,6 @@
 // The chapters that come with the game, in the order of the night.
 import ./chapters/tuning
+import ./chapters/fog
 import ./night { Chapter }
 
-pub const chapters: List<Chapter> = [tuning.chapter]
+pub const chapters: List<Chapter> = [tuning.chapter, fog.chapter]

@@ -7,6 +7,7 @@ import ./view
 // A way through each chapter, written by hand.
 const walkthroughs: List<Text> = [
   "take bow, strike pitch, take chord, take pitch, strike chord, take bow",
+  "take lead, clear horn, sound horn, sound bar, raise wind, clear bar, take wind, raise wind, sound horn",
 ]
 
 test "every chapter has a solution that wakes nobody" {
