@@ -8,6 +8,7 @@ import ./view
 const walkthroughs: List<Text> = [
   "take bow, strike pitch, take chord, take pitch, strike chord, take bow",
   "take lead, clear horn, sound horn, sound bar, raise wind, clear bar, take wind, raise wind, sound horn",
+  "drop line, catch bass, play bass, drop bass, catch line, catch bass, play reel, take reel, take scale, drop bass, take reel",
 ]
 
 test "every chapter has a solution that wakes nobody" {
