@@ -2,6 +2,7 @@
 import ./chapters/tuning
 import ./chapters/fog
 import ./chapters/fishing
+import ./chapters/organ
 import ./night { Chapter }
 
-pub const chapters: List<Chapter> = [tuning.chapter, fog.chapter, fishing.chapter]
+pub const chapters: List<Chapter> = [tuning.chapter, fog.chapter, fishing.chapter, organ.chapter]

@@ -9,6 +9,7 @@ const walkthroughs: List<Text> = [
   "take bow, strike pitch, take chord, take pitch, strike chord, take bow",
   "take lead, clear horn, sound horn, sound bar, raise wind, clear bar, take wind, raise wind, sound horn",
   "drop line, catch bass, play bass, drop bass, catch line, catch bass, play reel, take reel, take scale, drop bass, take reel",
+  "raise wind, sound pipe, raise swell, raise key, take swell, take bridge, sound swell, drop swell, take key, drop wind",
 ]
 
 test "every chapter has a solution that wakes nobody" {
