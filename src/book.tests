@@ -10,6 +10,7 @@ const walkthroughs: List<Text> = [
   "take lead, clear horn, sound horn, sound bar, raise wind, clear bar, take wind, raise wind, sound horn",
   "drop line, catch bass, play bass, drop bass, catch line, catch bass, play reel, take reel, take scale, drop bass, take reel",
   "raise wind, sound pipe, raise swell, raise key, take swell, take bridge, sound swell, drop swell, take key, drop wind",
+  "pass glass, strike glass, pass line, raise line, raise glass, take bow, take pitch, pass line, raise line, pass glass, raise glass, take bow, take hands",
 ]
 
 test "every chapter has a solution that wakes nobody" {
