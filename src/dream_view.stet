@@ -39,7 +39,8 @@ fn Side.is_at_peace(self, game: Game) -> Bool {
 
 const noun_columns = 7
 
-// A dream's text needs this many rows at 80 columns, and comes before its pictures.
+// A dream's text needs this much room, and comes before its pictures.
+const text_columns = 36
 const text_rows = 13
 
 table sleep_color(sleep: Sleep) -> Color {
@@ -58,8 +59,9 @@ pub fn show(side: Side, game: Game, chosen: Noun?, is_offbeat: Bool) {
     height: :fill,
     padding: (1, 0),
     border_style: Style { color: side.color },
-    () => ui.component(side.name, () => ui.with_size((_, rows) => {
-      show_pictures(side, game, is_offbeat, has_room: rows >= text_rows + pictures.rows)
+    () => ui.component(side.name, () => ui.with_size((columns, rows) => {
+      has_room = columns >= text_columns and rows >= text_rows + pictures.rows
+      show_pictures(side, game, is_offbeat, has_room)
       for fact in sleeper.scene.facts { show_fact(side, game, fact, chosen == fact.noun) }
       ui.label("")
       show_story(side, game)

@@ -64,8 +64,8 @@ test "the pictures move as time passes, and the game doesn't" {
   expect render(edit session, edit play) != first and play == Play(book.chapters[0])
 }
 
-test "a short terminal loses the pictures, and keeps the meters and the wishes" {
-  var play = Play(book.chapters[0]), session = ui.Session.new((80, 18))
+test "a small terminal loses the pictures, and keeps the meters and the wishes" {
+  var play = Play(book.chapters[0]), session = ui.Session.new(each((80, 18), (60, 23)))
   screen = render(edit session, edit play)
   expect not screen.contains("( -.- )")
   expect screen.count("fast asleep") == 2 and screen.count("Wish:") == 2
