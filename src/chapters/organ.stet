@@ -17,10 +17,10 @@ pub const chapter = Chapter {
 const wind_calm = Fact(:wind, "dead calm")
 const wind_blowing = Fact(:wind, "filling the sails")
 const sea_flat = Fact(:swell, "flat as a plate")
-const sea_running = Fact(:swell, "rolling her over the shoals")
+const sea_running = Fact(:swell, "lifting the whole ship")
 const pipe_unblown = Fact(:pipe, "unblown, the crew below")
 const pipe_blown = Fact(:pipe, "blown, the crew on deck")
-const bridge_empty = Fact(:bridge, "up a ladder, best in calm sea")
+const bridge_empty = Fact(:bridge, "up a fair-weather ladder")
 const bridge_manned = Fact(:bridge, "Mara's, wheel in hand")
 const quay_far = Fact(:key, "unseen, beyond the shoals")
 const quay_near = Fact(:key, "in sight, and made of stone")
@@ -41,7 +41,7 @@ const key_home = Fact(:key, "C major, which is home")
 const ship = Dream {
   opening: "Home is just over the horizon, and the ship has sat on a shoal for a hundred years.",
   start: [wind_calm, sea_flat, pipe_unblown, bridge_empty, quay_far],
-  wish: "to sight the quay, steer in on a flat sea, and let the wind go.",
+  wish: "to raise the quay, steer in on a flat sea, and let the wind go.",
   peace: [quay_reached, wind_calm],
   meanings: [
     Meaning {
