@@ -68,3 +68,26 @@ test "after any play in any chapter, the hints lead to peace and wake nobody" (
 
   expect game.outcome() == :at_peace
 }
+
+test "if a night is called lost, no command leads from it to one that can be won" (
+  number: u8,
+  choices: List<u8>,
+) {
+  var game = Game(book.chapters[number % book.chapters.size])
+  commands = game.chapter.commands()
+  var asked = Set<Night>()
+  for choice in choices {
+    game.say(commands[choice % commands.size])
+    if asked.has(game.now.night) { continue }
+    asked.add(game.now.night)
+    if advise(game) is not :undo(_) { continue }
+
+    for command in commands {
+      var further = copy game
+      further.say(command)
+      expect advise(further) is :undo(_)
+    }
+
+    return
+  }
+}

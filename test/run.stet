@@ -1,6 +1,4 @@
 // Types into the built program, PROGRAM, on a terminal of its own, and checks what it draws.
-//
-// Keep this to starting, a key or two and quitting. Test whole screens with a ui.Session.
 import exec
 import net
 import settings
@@ -32,6 +30,12 @@ fn main() {
   wait_for(terminal, edit screen, "Two Sleepers")
   terminal.add("\rtb\r".bytes)
   wait_for(terminal, edit screen, "picks up the bow")
+
+  // This plays the last and longest chapter by its hints.
+  terminal.add("\x1b".bytes)
+  wait_for(terminal, edit screen, "Two Sleepers")
+  terminal.add("\x1b[F\r{"?\r".repeat(13)}".bytes)
+  wait_for(terminal, edit screen, "There is only one dream now")
   terminal.add("\x1bq".bytes)
 
   // Read to the end, since it can't end while the terminal's buffer is full.
