@@ -12,3 +12,12 @@
 4. Every chapter can be finished without waking anybody.
 5. Undo puts both dreams and both sleepers back exactly as they were.
 6. A hint never leads me to wake someone, and never calls a night lost that can still be won.
+
+## Other rules
+- A sleeper never settles again, except by undo or starting over. In the last chapter, both begin one step from deep sleep.
+- If a command brings peace and wakes someone too, the chapter is lost.
+- Once a chapter has ended, either way, it takes no more commands.
+- Every command that's said is one turn to undo, even if it made sense in neither dream.
+- If several meanings of a command fit a dream, the first that's written is used.
+- From the fourth chapter, a meaning can spill over and change the other dream. A spill doesn't count as that dream understanding, and it wins if both change the same thing.
+- Each chapter stays as it was left until the program ends.
