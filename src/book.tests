@@ -33,6 +33,17 @@ test "every noun is one thing in each dream" {
   expect Set.of(chapter.nouns()).size == chapter.nouns().size
 }
 
+// A change to a thing that isn't in the scene, or a second change to the same one, would be lost.
+test "every change that's written has a thing of its own to change" {
+  chapter = chapters[each(0..chapters.size)]
+  for meaning in chapter.ship.meanings + chapter.hall.meanings {
+    for changes in [meaning.makes, meaning.spills] {
+      changed = chapter.nouns().count(noun => changes.any(change => change.noun == noun))
+      expect changed == changes.size
+    }
+  }
+}
+
 test "every command can be typed by its initials" {
   chapter = chapters[each(0..chapters.size)]
   for command in chapter.commands() {

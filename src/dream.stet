@@ -17,9 +17,26 @@ pub fn Scene.has_all(self, wanted: [Fact]) -> Bool {
 
 // Each change takes the place of the fact about the same noun.
 pub fn Scene.changed_by(self, changes: [Fact]) -> Scene {
+  // No thing appears, vanishes or moves.
+  claim result.facts.size == @facts.size
+  claim every at, fact in @facts { result.facts[at].noun == fact.noun }
+
+  // A change takes effect, and leaves the other things alone.
+  claim every at, fact in @facts {
+    if mentions(changes, fact.noun) {
+      changes.has(result.facts[at])
+    } else {
+      result.facts[at] == fact
+    }
+  }
+
   Scene {
     facts: @facts.map(fact => changes.first_where(change => change.noun == fact.noun) else fact),
   }
+}
+
+pub spec fn mentions(facts: [Fact], noun: Noun) -> Bool {
+  any fact in facts { fact.noun == noun }
 }
 
 // One thing that a command can mean in a dream.

@@ -1,5 +1,5 @@
 // Two sleepers, and what one command does to them both.
-import ./dream { Dream, Fact, Reading, Scene }
+import ./dream { Dream, Fact, Reading, Scene, mentions }
 import ./words { Command, Noun, Verb }
 
 pub data Chapter {
@@ -67,6 +67,10 @@ pub fn Chapter.obey(self, night: Night, command: Command) -> Night {
   claim result.ship.scene == night.ship.scene.changed_by(ship.makes()).changed_by(hall.spills())
   claim result.hall.scene == night.hall.scene.changed_by(hall.makes()).changed_by(ship.spills())
 
+  // This is what that comes to for each thing, said without the helpers that the code calls.
+  claim is_changed_as_written(night.ship.scene, result.ship.scene, own: ship, other: hall)
+  claim is_changed_as_written(night.hall.scene, result.hall.scene, own: hall, other: ship)
+
   // A sleeper stirs once if only the other dream understood, and otherwise not at all.
   claim stirs_if(hall.makes_sense() and not ship.makes_sense(), night.ship.sleep, result.ship.sleep)
   claim stirs_if(ship.makes_sense() and not hall.makes_sense(), night.hall.sleep, result.hall.sleep)
@@ -78,6 +82,23 @@ pub fn Chapter.obey(self, night: Night, command: Command) -> Night {
   Night {
     ship: night.ship.after(readings.ship, readings.hall),
     hall: night.hall.after(readings.hall, readings.ship),
+  }
+}
+
+spec fn is_changed_as_written(before: Scene, after: Scene, own: Reading, other: Reading) -> Bool {
+  after.facts.size == before.facts.size and every at, fact in before.facts {
+    after.facts[at].noun == fact.noun and may_become(fact, after.facts[at], own, other)
+  }
+}
+
+// A spill wins over the dream's own change, and a thing that neither mentions stays as it was.
+spec fn may_become(before: Fact, after: Fact, own: Reading, other: Reading) -> Bool {
+  if other is :obeyed(theirs) and mentions(theirs.spills, before.noun) {
+    theirs.spills.has(after)
+  } else if own is :obeyed(ours) and mentions(ours.makes, before.noun) {
+    ours.makes.has(after)
+  } else {
+    after == before
   }
 }
 

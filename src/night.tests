@@ -1,4 +1,4 @@
-import ./sample { blowing, hall_only, nonsense, raise_wind, ship_only, take_bow, untaken }
+import ./sample { blowing, calm, hall_only, nonsense, raise_wind, ship_only, take_bow, untaken }
 
 fn night_after(commands: [Command]) -> Night {
   var night = sample.chapter.start()
@@ -15,6 +15,23 @@ test "both dreams read a command before either changes" {
   // If either went first, its wind would stop the other from understanding.
   windy = Sleeper { scene: Scene { facts: [blowing, untaken] }, sleep: :deep }
   expect night_after([raise_wind]) == Night { ship: windy, hall: windy }
+}
+
+test "if a dream and a spill change the same thing, the spill wins" {
+  var chapter = sample.chapter
+  chapter.ship.meanings[0].makes = [calm, sample.taken]
+  chapter.hall.meanings[0].makes = [calm]
+  night = chapter.obey(chapter.start(), raise_wind)
+  expect night.ship.scene.facts == [blowing, sample.taken]
+  expect night.hall.scene.facts == [blowing, untaken]
+}
+
+test "a spill reaches a dream that didn't understand, and its sleeper still stirs" {
+  var night = sample.chapter.start()
+  night.hall.scene.facts[0] = Fact(:wind, "held")
+  after = sample.chapter.obey(night, raise_wind)
+  expect after.ship == night.ship
+  expect after.hall == Sleeper { scene: Scene { facts: [blowing, untaken] }, sleep: :light }
 }
 
 test "a command that only one dream understands stirs the other sleeper" {
