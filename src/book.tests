@@ -1,8 +1,10 @@
 import extra/term_ui as ui
 import ./app { App }
+import ./dream { Fact }
 import ./game { Game }
 import ./night { Night, Outcome, Readings }
 import ./view
+import ./words { Command }
 
 // A way through each chapter, written by hand.
 const walkthroughs: List<Text> = [
@@ -13,18 +15,52 @@ const walkthroughs: List<Text> = [
   "pass glass, strike glass, pass line, raise line, raise glass, take bow, take pitch, pass line, raise line, pass glass, raise glass, take bow, take hands",
 ]
 
+// `words` is a verb and a noun, as in "take bow".
+fn command_named(chapter: Chapter, words: Str) -> Command {
+  offered = chapter.commands()
+  found = offered.first_where(one => "{one.verb.name} {one.noun.name}" == words.trim())
+  found else panic("the chapter doesn't offer {words}")
+}
+
 test "every chapter has a solution that wakes nobody" {
   number = each(0..chapters.size)
   var game = Game(chapters[number])
-  offered = game.chapter.commands()
   for words in walkthroughs[number].split(',') {
     expect game.outcome() == :dreaming
-    command = offered.first_where(one => "{one.verb.name} {one.noun.name}" == words.trim())
-    game.say(command else panic("the chapter doesn't offer {words}"))
+    game.say(command_named(game.chapter, words))
     expect game.now.night.ship.sleep != :awake and game.now.night.hall.sleep != :awake
   }
 
   expect game.outcome() == :at_peace
+}
+
+fn night_after(chapter: Chapter, commands: Str) -> Night {
+  var game = Game(chapter)
+  for words in commands.split(',') {
+    expect game.outcome() == :dreaming
+    game.say(command_named(chapter, words))
+  }
+
+  game.now.night
+}
+
+test "to catch the bass while he's dancing, Ivo has to leave the reel" {
+  dance = "drop line, catch bass, play bass, drop bass, catch line, catch bass, play reel, play scale, drop bass, take reel"
+  dancing = night_after(fishing.chapter, dance).hall.scene
+  expect dancing.facts.has(Fact(:reel, "whirling, with Ivo in it"))
+
+  caught = night_after(fishing.chapter, "{dance}, catch bass").hall.scene
+  expect caught.facts.has(Fact(:bass, "filling both his arms"))
+  expect caught.facts.has(Fact(:reel, "whirling, one dancer short"))
+}
+
+test "the wineglass wakes the crew, but doesn't stop them once they're singing" {
+  struck = night_after(dawn.chapter, "pass glass, strike glass")
+  expect struck.ship.scene.facts.has(Fact(:hands, "on deck, too glum to haul"))
+  expect struck.hall.scene.facts.has(Fact(:pitch, "ringing in the air"))
+
+  again = night_after(dawn.chapter, "pass glass, strike glass, pass line, raise line, strike glass")
+  expect again.ship.scene.facts.has(Fact(:hands, "singing, and ready to haul"))
 }
 
 test "every noun is one thing in each dream" {

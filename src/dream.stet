@@ -81,10 +81,33 @@ pub fn Dream.read(self, scene: Scene, command: Command) -> Reading {
     @meanings.has(meaning) and meaning.command == command and scene.has_all(meaning.needs)
   }
 
+  // If several meanings fit, the first that's written is used.
+  claim every at, meaning in @meanings {
+    if fits(meaning, scene, command) and none_fits(@meanings[..at], scene, command) {
+      result is :obeyed(used) and used == meaning
+    }
+  }
+
+  // What's said to be in the way is really there, and a meaning needs that thing to be different.
+  claim if result is :blocked(fact) {
+    scene.facts.has(fact) and any meaning in @meanings {
+      meaning.command == command
+        and any need in meaning.needs { need.noun == fact.noun and need != fact }
+    }
+  }
+
   fitting =
     @meanings.first_where(meaning => meaning.command == command and scene.has_all(meaning.needs))
   if fitting is some(meaning) { return :obeyed(meaning) }
   if @obstacle(scene, command) is some(fact) { :blocked(fact) } else { :meaningless }
+}
+
+spec fn fits(meaning: Meaning, scene: Scene, command: Command) -> Bool {
+  meaning.command == command and every need in meaning.needs { scene.facts.has(need) }
+}
+
+spec fn none_fits(meanings: [Meaning], scene: Scene, command: Command) -> Bool {
+  every meaning in meanings { not fits(meaning, scene, command) }
 }
 
 // Returns a fact that stands in the way of the meaning that comes nearest to fitting.

@@ -34,6 +34,19 @@ test "the same words mean different things as the scene changes" {
   expect reading([bow_held, played], Command(:take, :bow)) == :obeyed(bend)
 }
 
+test "if two meanings fit, the first that's written is used" {
+  wave = Meaning { command: pick_up.command, story: "He waves." }
+  for meanings in [[pick_up, wave], [wave, pick_up]] {
+    dream = Dream { ..recital, meanings: [play] + meanings }
+    expect dream.read(Scene { facts: recital.start }, pick_up.command) == :obeyed(meanings[0])
+  }
+}
+
+test "what's in the way is taken from the meaning that comes nearest to fitting" {
+  fading = Fact(:chord, "fading")
+  expect reading([bow_held, fading], Command(:take, :bow)) == :blocked(fading)
+}
+
 test "a command that comes too early names what's in its way" {
   expect reading(recital.start, Command(:strike, :chord)) == :blocked(bow_down)
 }
