@@ -31,6 +31,14 @@ pub fn Game.say(edit self, command: Command) {
     identical(self, old self)
   }
 
+  // The screen tells its stories from what each dream made of the command, before either changed.
+  claim if (old self).outcome() is :dreaming {
+    @now.heard is some(kept)
+      and kept.command == command
+      and kept.readings.ship == @chapter.ship.read((old @now).night.ship.scene, command)
+      and kept.readings.hall == @chapter.hall.read((old @now).night.hall.scene, command)
+  }
+
   if @outcome() is not :dreaming { return }
   heard = Heard { command, readings: @chapter.read(@now.night, command) }
   @move_to(Turn { night: @chapter.obey(@now.night, command), heard })
