@@ -12,8 +12,25 @@ pub type Game {
   pub readonly now: Turn,
   pub readonly past: List<Turn>,
 }
+  // Only the opening has no command, which `start_over` relies on.
+  claim @now.heard is not none or is_opening(@now, @chapter)
+  claim every turn in @past { turn.heard is not none or is_opening(turn, @chapter) }
+
+  // Undoing everything leads back to the opening.
+  claim is_opening(@past.first() else @now, @chapter)
+
+spec fn is_opening(turn: Turn, chapter: Chapter) -> Bool {
+  (ship, hall) = (turn.night.ship, turn.night.hall)
+  turn.heard is none
+    and ship.scene.facts == chapter.ship.start
+    and ship.sleep == chapter.sleep
+    and hall.scene.facts == chapter.hall.start
+    and hall.sleep == chapter.sleep
+}
 
 pub fn Game.new(chapter: Chapter) -> Game {
+  claim result.chapter == chapter and result.past.is_empty()
+
   Game { chapter, now: Turn { night: chapter.start() }, past: [] }
 }
 
@@ -39,6 +56,9 @@ pub fn Game.say(edit self, command: Command) {
       and kept.readings.hall == @chapter.hall.read((old @now).night.hall.scene, command)
   }
 
+  // Every command that's heard is one turn to undo, even if it made sense in neither dream.
+  claim if (old self).outcome() is :dreaming { is_one_turn_after(self, old self) }
+
   if @outcome() is not :dreaming { return }
   heard = Heard { command, readings: @chapter.read(@now.night, command) }
   @move_to(Turn { night: @chapter.obey(@now.night, command), heard })
@@ -46,22 +66,73 @@ pub fn Game.say(edit self, command: Command) {
 
 // This counts as a turn, so a slip of the finger can be undone.
 pub fn Game.start_over(edit self) {
+  claim is_opening(@now, @chapter)
+  claim if is_opening(old @now, @chapter) {
+    identical(self, old self)
+  } else {
+    is_one_turn_after(self, old self)
+  }
+
   if @now.heard is not none { @move_to(Turn { night: @chapter.start() }) }
 }
 
-fn Game.move_to(edit self, take next: Turn) { @past.push(replace(edit @now, next)) }
+fn Game.move_to(edit self, take next: Turn) {
+  proved require next.heard is not none or is_opening(next, @chapter)
+
+  @past.push(replace(edit @now, next))
+}
 
 pub fn Game.undo(edit self) {
+  claim if (old @past).is_empty() {
+    identical(self, old self)
+  } else {
+    is_one_turn_after(old self, self)
+  }
+
   if @past.pop() is some(previous) { @now = previous }
 }
 
-// The history comes back too, so the same goes for any number of commands and as many undos.
-pub fn undo_restores_everything(game: Game, command: Command) -> Bool {
-  require game.outcome() is :dreaming
+spec fn is_one_turn_after(later: Game, earlier: Game) -> Bool {
+  later.chapter == earlier.chapter and later.past == earlier.past + [earlier.now]
+}
+
+pub type Move = say(Command) | start_over | undo
+
+// After any play, undoing the turns that are left of it restores the whole game.
+pub fn undo_restores_everything(game: Game, moves: [Move]) -> Bool {
   claim result
 
-  var played = game
-  played.say(command)
-  played.undo()
+  var played = game, turns = 0
+  for move in moves {
+    invariant is_ahead_by(turns, played, game)
+
+    match move {
+      :say(command) => {
+        if played.outcome() is :dreaming { turns += 1 }
+        played.say(command)
+      }
+      :start_over => {
+        if played.now.heard is not none { turns += 1 }
+        played.start_over()
+      }
+      :undo => if turns > 0 {
+        turns -= 1
+        played.undo()
+      }
+    }
+  }
+
+  for undone in 0..turns {
+    invariant is_ahead_by(turns - undone, played, game)
+
+    played.undo()
+  }
+
   played == game
+}
+
+spec fn is_ahead_by(turns: Int, later: Game, earlier: Game) -> Bool {
+  later.chapter == earlier.chapter
+    and later.past.size == earlier.past.size + turns
+    and (earlier.past + [earlier.now]).is_prefix_of(later.past + [later.now])
 }

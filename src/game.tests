@@ -43,3 +43,15 @@ test "starting over returns to the opening" {
   game.start_over()
   expect game.now == Game(sample.chapter).now
 }
+
+test "starting over is one turn, and none at all at the opening" {
+  var game = Game(sample.chapter)
+  game.start_over()
+  expect game == Game(sample.chapter)
+
+  game.say(ship_only)
+  before = game
+  for _ in 0..2 { game.start_over() }
+  game.undo()
+  expect game == before
+}
