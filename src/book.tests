@@ -2,6 +2,7 @@ import extra/term_ui as ui
 import ./app { App }
 import ./dream { Fact }
 import ./game { Game }
+import ./model
 import ./night { Night, Outcome, Readings }
 import ./view
 import ./words { Command }
@@ -32,6 +33,35 @@ test "every chapter has a solution that wakes nobody" {
   }
 
   expect game.outcome() == :at_peace
+}
+
+test "in every night that can be reached, every command does what the model says" {
+  chapter = chapters[each(0..chapters.size)]
+  nodes = model.chart(chapter)
+  for node in nodes {
+    var game = Game(chapter)
+    for command in node.path { game.say(command) }
+    expect model.position_of(game.now.night) == node.position and game.outcome() == node.outcome
+
+    for command, next in node.exits {
+      game.say(command)
+      expect model.position_of(game.now.night) == nodes[next].position
+      game.undo()
+    }
+  }
+}
+
+test "a chapter's fewest stirs are the model's, and just those wins get the second star" {
+  chapter = chapters[each(0..chapters.size)]
+  nodes = model.chart(chapter)
+  expect nodes[0].to_win?.stirs == chapter.fewest_stirs
+
+  for win in nodes.filter(node => node.outcome is :at_peace) {
+    var game = Game(chapter)
+    for command in win.path { game.say(command) }
+    stirs = model.stirs_between(nodes[0], win)
+    expect game.stirs() == stirs and game.is_quietest() == (stirs == chapter.fewest_stirs)
+  }
 }
 
 fn night_after(chapter: Chapter, commands: Str) -> Night {

@@ -1,0 +1,154 @@
+// A second version of the rules, written from SPEC.md and NOTES.md, and a chart of every night that
+// it can reach. It reads a chapter as data. It must call none of the game's functions, or one slip
+// would change both.
+import ./dream { Dream, Fact, Meaning }
+import ./night { Chapter, Night, Outcome, Sleep }
+import ./words { Command }
+
+const stirs_to_wake = 3
+
+// `things` has each noun's text, at that noun's number.
+pub data Half { things: List<Text>, stirs: Int }
+pub type Position = [Half; 2]
+
+fn half_of(facts: [Fact], sleep: Sleep) -> Half {
+  var half = Half { things: [], stirs: stirs_of(sleep) }
+  half.write(facts)
+  half
+}
+
+table stirs_of(sleep: Sleep) -> Int {
+  :deep     => 0
+  :light    => 1
+  :restless => 2
+  :awake    => 3
+}
+
+pub fn position_of(night: Night) -> Position {
+  [
+    half_of(night.ship.scene.facts, night.ship.sleep),
+    half_of(night.hall.scene.facts, night.hall.sleep),
+  ]
+}
+
+fn Half.write(edit self, facts: [Fact]) {
+  for fact in facts {
+    @things.grow_to(Int(fact.noun) + 1, "")
+    @things[Int(fact.noun)] = fact.text
+  }
+}
+
+fn Half.shows(self, facts: [Fact]) -> Bool {
+  facts.all(fact => @things[Int(fact.noun)] == fact.text)
+}
+
+fn meaning_in(dream: Dream, half: Half, command: Command) -> Meaning? {
+  for meaning in dream.meanings {
+    if meaning.command == command and half.shows(meaning.needs) { return meaning }
+  }
+
+  none
+}
+
+fn position_after(chapter: Chapter, before: Position, command: Command) -> Position {
+  meant = [
+    meaning_in(chapter.ship, before[0], command),
+    meaning_in(chapter.hall, before[1], command),
+  ]
+  var after = before
+  for side in 0..2 {
+    if meant[side] is some(own) { after[side].write(own.makes) }
+    if meant[1 - side] is some(other) {
+      after[side].write(other.spills)
+      if meant[side] is none { after[side].stirs += 1 }
+    }
+  }
+
+  after
+}
+
+fn outcome_of(chapter: Chapter, position: Position) -> Outcome {
+  if position.any(half => half.stirs >= stirs_to_wake) { return :woken }
+  is_won = position[0].shows(chapter.ship.peace) and position[1].shows(chapter.hall.peace)
+  if is_won { :at_peace } else { :dreaming }
+}
+
+// A quieter way is better, and then a shorter one.
+pub data Cost { stirs: Int, commands: Int }
+
+// One night on the chart. Nights refer to each other by their numbers, and the opening is 0.
+pub data Node {
+  position: Position,
+  outcome: Outcome,
+  // One way to get here from the opening.
+  path: List<Command>,
+  // Where each command leads. A night that has ended has no exits.
+  exits: Map<Command, Size> = Map(),
+  // The best way from here to peace, or none if the night is lost.
+  to_win: Cost? = none,
+}
+
+pub fn chart(chapter: Chapter) -> List<Node> {
+  var nodes = reachable(chapter)
+
+  // Where the hints search forward, this spreads costs backward from the wins until they settle.
+  var is_settled = false
+  while not is_settled {
+    is_settled = true
+    for at in reverse 0..nodes.size {
+      best = best_cost(nodes, nodes[at])
+      if best != nodes[at].to_win { is_settled = false }
+      nodes[at].to_win = best
+    }
+  }
+
+  nodes
+}
+
+fn best_cost(nodes: [Node], from: Node) -> Cost? {
+  if from.outcome is :at_peace { return Cost { stirs: 0, commands: 0 } }
+  costs = from.exits.filter_map((_, to) => cost_by_way_of(from, nodes[to]))
+  costs.min_by(cost => (cost.stirs, cost.commands))
+}
+
+// Returns the cost of the best win whose first command leads to `next`.
+pub fn cost_by_way_of(from: Node, next: Node) -> Cost? {
+  rest = try next.to_win
+  Cost { stirs: stirs_between(from, next) + rest.stirs, commands: 1 + rest.commands }
+}
+
+pub fn stirs_between(earlier: Node, later: Node) -> Int {
+  later.position.sum(half => half.stirs) - earlier.position.sum(half => half.stirs)
+}
+
+fn reachable(chapter: Chapter) -> List<Node> {
+  commands = chapter.hall.start.flat_map(fact => chapter.verbs.map(verb => Command {
+    verb,
+    noun: fact.noun,
+  }))
+
+  opening = [half_of(chapter.ship.start, chapter.sleep), half_of(chapter.hall.start, chapter.sleep)]
+  var nodes: List<Node> = [
+    Node { position: opening, outcome: outcome_of(chapter, opening), path: [] },
+  ]
+  var numbers = Map<Position, Size>(), at = 0
+  numbers[opening] = 0
+  while at < nodes.size {
+    if nodes[at].outcome is :dreaming {
+      for command in commands {
+        position = position_after(chapter, nodes[at].position, command)
+        number = numbers.get_or_insert(position, nodes.size)
+        if number == nodes.size {
+          path = nodes[at].path + [command]
+          nodes.push(Node { position, outcome: outcome_of(chapter, position), path })
+        }
+
+        nodes[at].exits[command] = number
+      }
+    }
+
+    at += 1
+  }
+
+  nodes
+}
