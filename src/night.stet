@@ -18,7 +18,13 @@ pub data Chapter {
 pub fn Chapter.nouns(self) -> List<Noun> { @ship.start.map(fact => fact.noun) }
 
 pub fn Chapter.commands(self) -> List<Command> {
+  claim every command: Command { result.has(command) == offers(self, command) }
+
   @verbs.flat_map(verb => @nouns().map(noun => Command(verb, noun)))
+}
+
+pub spec fn offers(chapter: Chapter, command: Command) -> Bool {
+  chapter.verbs.has(command.verb) and mentions(chapter.ship.start, command.noun)
 }
 
 pub table Sleep | stirs: Size {
