@@ -104,6 +104,7 @@ pub fn undo_restores_everything(game: Game, moves: [Move]) -> Bool {
 
   var played = game, turns = 0
   for move in moves {
+    // No move touches the history that was there at the start.
     invariant is_ahead_by(turns, played, game)
 
     match move {

@@ -51,7 +51,6 @@ fn quietest_route(chapter: Chapter, from: Night) -> Route? {
   var seen = Set.of([from]), waiting = Deque<Route>(), wins = List<Route>()
   waiting.push_back(Route { first: none, end: from, plan: proof_only(Plan { commands: [] }) })
   while waiting.pop_front() is some(route) {
-    invariant seen.has(from)
     invariant every one in waiting.items() { is_route(chapter, from, one) }
     invariant every one in wins {
       is_route(chapter, from, one) and chapter.outcome(one.end) is :at_peace
@@ -65,7 +64,6 @@ fn quietest_route(chapter: Chapter, from: Night) -> Route? {
       :woken => {}
       :at_peace => wins.push(route)
       :dreaming => for at, command in commands {
-        invariant seen.has(from)
         invariant every one in waiting.items() { is_route(chapter, from, one) }
         invariant every night in seen {
           night == route.end
@@ -135,6 +133,7 @@ pub fn advise(game: Game) -> Advice {
     return if route.first is some(command) { :say(command) } else { :finished }
   }
 
+  // A night that's at peace would have been won by saying nothing.
   prove not is_win(chapter, night, Plan { commands: [] })
 
   // A long history mostly repeats a few nights, and each is searched just once.

@@ -66,7 +66,6 @@ proof fn begins_safely(chapter: Chapter, from: Night, plan: Plan) {
   if chapter.outcome(from) is :dreaming and plan.commands.first() is some(first) {
     next = chapter.obey(from, first)
     plays_from_the_front(chapter, from, plan.commands)
-    prove is_win(chapter, next, Plan { commands: plan.commands[1..] })
     if chapter.outcome(next) is :woken { an_ending_lasts(chapter, next, plan.commands[1..]) }
   }
 }
