@@ -38,7 +38,7 @@ fn Half.write(edit self, facts: [Fact]) {
   }
 }
 
-fn Half.shows(self, facts: [Fact]) -> Bool {
+pub fn Half.shows(self, facts: [Fact]) -> Bool {
   facts.all(fact => @things[Int(fact.noun)] == fact.text)
 }
 
