@@ -1,6 +1,9 @@
 // These tests draw the whole screen and cut it down the middle, so they see which half shows what.
 import ./app { App }
 import ./book
+import ./chapters/dawn
+import ./chapters/organ
+import ./dream { Meaning }
 import ./model
 import ./night { Chapter }
 import ./sample
@@ -88,4 +91,75 @@ test "in every night that can be reached, each half shows its own sleeper, thing
       )
     }
   }
+}
+
+test "whatever a command means, each half tells its own story, and says who was left out or spilled" {
+  set_time_limit(120s)
+  chapter = book.chapters[each(0..book.chapters.size)]
+  var tried = Set<[Meaning?; 2]>()
+  for node in model.chart(chapter) {
+    for command, _ in node.exits {
+      meant = model.meanings(chapter, node.position, command)
+      if not tried.add(meant) { continue }
+
+      for side, shown in halves(frame_after(chapter, keys_for(node.path + [command]))) {
+        (own, other) = (meant[side], meant[1 - side])
+        if own is some(meaning) { expect shown.contains(meaning.story) }
+        is_puzzled = shown.contains("Not while") or shown.contains("Those words mean nothing here.")
+        expect is_puzzled == (own is none)
+        expect shown.contains("Left out") == (own is none and other is not none)
+        expect shown.contains("spills in.") == (other is some(theirs) and theirs.spills.size > 0)
+      }
+    }
+  }
+}
+
+test "a dream that can't obey says why, in its own spelling" {
+  [left, right] = halves(frame_after(organ.chapter, "dk\r"))
+  expect left.contains("Those words mean nothing here.")
+  expect right.contains("Not while the key is low and minor.")
+  expect halves(frame_after(organ.chapter, "tk\r"))[0]
+    .contains("Not while the quay is unseen, beyond the shoals.")
+  expect halves(frame_after(dawn.chapter, "rh\r"))[1]
+    .contains("Not while the hands are hidden by a ropeless curtain.")
+}
+
+fn style_of(frame: tui.Frame, text: Str) -> Style? {
+  for row in frame.runs() {
+    if row.first_where(run => run.text.contains(text)) is some(found) { return found.style }
+  }
+
+  none
+}
+
+test "a spill from the ship shows in the hall, in the ship's color" {
+  frame = frame_after(organ.chapter, "rw\r")
+  hall = halves(frame)[1]
+  expect hall.contains("wind in the bellows, and salty")
+  expect hall.contains("Left out, Ivo stirs. ≈ The ship spills in.")
+  expect style_of(frame, "in the bellows, and salty") == Style { bold: true, color: :cyan }
+  expect style_of(frame, "filling the sails") == Style { bold: true }
+  expect style_of(frame, "flat as a plate") == Style {}
+}
+
+test "a spill from the hall shows on the ship, and is marked for just that turn" {
+  frame = frame_after(organ.chapter, "rs\r")
+  ship = halves(frame)[0]
+  expect ship.contains("swell lifting the whole ship")
+  expect ship.contains("Left out, Mara stirs. ≈ The concert hall spills in.")
+  expect style_of(frame, "lifting the whole ship") == Style { bold: true, color: :yellow }
+  expect style_of(frame, "open, so the organ is loud") == Style { bold: true }
+  expect style_of(frame_after(organ.chapter, "rs\rdk\r"), "lifting the whole ship") == Style {}
+}
+
+test "a trade is told as it was read, before either dream changed" {
+  [left, right] = halves(frame_after(dawn.chapter, "pl\r"))
+  expect left.contains("line a tune that wants a chorus") and left.contains("She throws the rope")
+  expect right.contains("line a rope, tied to the curtain") and right.contains("He passes the tune")
+}
+
+test "undo brings back a spill's story and its colors" {
+  detour = each("rs\ru", "xu", "rs\rxrs\ruuu")
+  expect frame_after(organ.chapter, "rw\r{detour}").runs()
+    == frame_after(organ.chapter, "rw\r").runs()
 }

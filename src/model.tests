@@ -50,11 +50,13 @@ fn meaning_in(dream: Dream, half: Half, command: Command) -> Meaning? {
   none
 }
 
+// Returns what the ship and the hall each take the command to mean.
+pub fn meanings(chapter: Chapter, before: Position, command: Command) -> [Meaning?; 2] {
+  [meaning_in(chapter.ship, before[0], command), meaning_in(chapter.hall, before[1], command)]
+}
+
 fn position_after(chapter: Chapter, before: Position, command: Command) -> Position {
-  meant = [
-    meaning_in(chapter.ship, before[0], command),
-    meaning_in(chapter.hall, before[1], command),
-  ]
+  meant = meanings(chapter, before, command)
   var after = before
   for side in 0..2 {
     if meant[side] is some(own) { after[side].write(own.makes) }
