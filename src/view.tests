@@ -34,6 +34,30 @@ test "an ending says whether there's a quieter way" {
   expect screen_after("\rsb\r{solution}\x1b").contains("★ at peace")
 }
 
+test "the Enter that goes on doesn't also say a command that was left waiting" {
+  waiting = "\x1b[B\rsb"
+  expect screen_after("{waiting}\x1b\r") == screen_after(waiting)
+  expect screen_after("{waiting}\x1b\x1b[A\r{solution}\r") == screen_after(waiting)
+}
+
+test "the list says when someone has woken, until that's undone" {
+  woken = "\rsb\rsb\rsb\r"
+  expect screen_after("{woken}\x1b").contains("awake")
+  expect not screen_after("{woken}u\x1b").contains("awake")
+}
+
+test "a chapter that has ended takes no more words, and only a win goes on" {
+  woken = "\rsb\rsb\rsb\r"
+  expect screen_after("{woken}tb\r") == screen_after(woken)
+  expect screen_after("\r{solution}tb?") == screen_after("\r{solution}")
+}
+
+test "a win can be undone or started over, and its stars go with it" {
+  key = each("u", "x")
+  expect not screen_after("\r{solution}{key}\x1b").contains("★")
+  expect screen_after("\r{solution}xu") == screen_after("\r{solution}")
+}
+
 type Extent = Int where 0 <= it <= 130
 
 test "any keys can be pressed on a terminal of any size" (
