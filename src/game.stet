@@ -34,7 +34,12 @@ pub fn Game.new(chapter: Chapter) -> Game {
   Game { chapter, now: Turn { night: chapter.start() }, past: [] }
 }
 
-pub fn Game.outcome(self) -> Outcome { @chapter.outcome(@now.night) }
+pub fn Game.outcome(self) -> Outcome {
+  // The claims on `say` are stated through this function, so it needs one of its own.
+  claim result == @chapter.outcome(@now.night)
+
+  @chapter.outcome(@now.night)
+}
 
 pub fn Game.stirs(self) -> Int { @now.night.stirs() - @chapter.start().stirs() }
 
