@@ -17,7 +17,7 @@
 - A sleeper never settles again, except by undo or starting over. In the last chapter, both begin one step from deep sleep.
 - If a command brings peace and wakes someone too, the chapter is lost.
 - Once a chapter has ended, either way, it takes no more commands.
-- Every command that's said is one turn to undo, even if it made sense in neither dream.
+- Every command that's said is one turn to undo, even if it made sense in neither dream. So is starting over, except at the opening, where it does nothing.
 - If several meanings of a command fit a dream, the first that's written is used.
 - From the fourth chapter, a meaning can spill over and change the other dream. A spill doesn't count as that dream understanding, and it wins if both change the same thing.
 - Each chapter stays as it was left until the program ends.

@@ -26,16 +26,28 @@ Nothing is saved, and every chapter is open from the start.
 
 ## What's proved
 These hold for any chapter that could be written:
-- Both dreams change by what a command meant before either changed, and come out the same if they trade places.
+- A dream understands a command exactly when one of its meanings fits, and uses the first that does.
+- Both dreams change by what a command meant before either changed, and come out the same if they trade places. Those same readings are kept for the screen's stories.
+- A thing that a meaning or a spill changes takes its new state, a spill wins if both change it, and every other thing stays as it was.
 - A sleeper moves one step toward waking if only the other dream understood the command, and otherwise not at all.
-- A chapter is won exactly when both dreams are at peace and nobody is awake.
-- Undo after a command restores both dreams, both sleepers and the history exactly.
+- A chapter is won exactly when both dreams are at peace and nobody is awake. Once it has ended, commands change nothing.
+- Starting over leads to the chapter's opening. After any mix of commands, undos and starting over, undoing the turns that are left restores both dreams, both sleepers and the history exactly.
+- A hinted command wakes nobody, and begins a win with the fewest stirs that are still possible.
+- A hint says to undo exactly when the night can't be won, and just as far as the latest turn that could.
+
+The proofs stop at the rules. They don't cover the keys that make a command, or the screen that shows what it did. They don't say that a hint's search ends, and asking for one in a chapter with no solution would panic. A meaning that named a thing outside its scene, or changed one thing twice, would lose that change.
 
 ## What's only tested
-- Each supplied chapter has a solution that wakes nobody. src/book.tests plays them, so it has spoilers.
-- A change to one thing in a dream leaves its other things alone, and starting over can be undone.
-- Hints lead to peace and don't give up early, and each chapter's count of fewest stirs is right.
-- The keys and the screen, including that every story can be reached and fits on 80 by 24.
+The tests have a second version of the rules, src/model.tests, which calls none of the game's functions. They compare the two in every night that can be reached in the five chapters:
+- Every command does what the model says.
+- Each hint is on a shortest of the quietest wins, so following hints ends in peace.
+- Each chapter's count of fewest stirs is right, and just those wins get the second star.
+- Each half of the screen shows its own sleeper's meter and face, and its own things and wish.
+
+They also check that:
+- Each supplied chapter has a solution that wakes nobody, and no change that would be lost. src/book.tests plays the solutions, so it has spoilers.
+- Every story can be reached, is told on its own half with any stir or spill, and fits on 80 by 24.
+- The keys, the colors of changed things and the reasons for not obeying are right, on examples.
 
 ## The code
-src/dream.stet, night.stet and game.stet have the rules, and src/chapters/ has the writing. To add a chapter, list it in src/book.stet and give it a walkthrough in src/book.tests.
+src/dream.stet, night.stet and game.stet have the rules, and src/chapters/ has the writing. To add a chapter, list it in src/book.stet and give it a walkthrough in src/book.tests. If you change a rule, change it in src/model.tests too.
