@@ -4,6 +4,7 @@ import ./dream { Fact }
 import ./game { Game }
 import ./model
 import ./night { Night, Outcome, Readings }
+import ./reasons
 import ./view
 import ./words { Command }
 
@@ -126,19 +127,35 @@ fn screen_after(chapter: Chapter, keys: Str) -> Text {
   session.render((edit provider) => with ui.View = edit provider { view.show(edit app) }).text()
 }
 
+// All that decides the stories on the screen, and the lines below them.
+data Event { readings: Readings, obstacles: [Fact?; 2], outcome: Outcome }
+
+// Returns what's in the command's way on the ship, and in the hall.
+fn obstacles(chapter: Chapter, before: Night, command: Command) -> [Fact?; 2] {
+  [
+    reasons.obstacle(chapter.ship, before.ship.scene, command),
+    reasons.obstacle(chapter.hall, before.hall.scene, command),
+  ]
+}
+
 // Tries every command in every night that can be reached. Returns each different thing that can
 // happen, with keys that make it happen.
-fn explore(chapter: Chapter) -> Map<(Readings, Outcome), Text> {
-  var events = Map<(Readings, Outcome), Text>()
+fn explore(chapter: Chapter) -> Map<Event, Text> {
+  var events = Map<Event, Text>()
   var seen = Set.of([chapter.start()]), waiting = Deque<(Night, Text)>()
   waiting.push_back((chapter.start(), ""))
   while waiting.pop_front() is some((before, earlier_keys)) {
     for command in chapter.commands() {
       after = chapter.obey(before, command)
       keys = "{earlier_keys}{command.verb.name[..1]}{command.noun.name[..1]}\r"
-      event = (chapter.read(before, command), chapter.outcome(after))
+      event = Event {
+        readings: chapter.read(before, command),
+        obstacles: obstacles(chapter, before, command),
+        outcome: chapter.outcome(after),
+      }
+
       if not events.has(event) { events[event] = keys }
-      if event.1 is :dreaming and not seen.has(after) {
+      if event.outcome is :dreaming and not seen.has(after) {
         seen.add(after)
         waiting.push_back((after, keys))
       }
@@ -150,7 +167,7 @@ fn explore(chapter: Chapter) -> Map<(Readings, Outcome), Text> {
 
 test "every meaning that's written can be found by a player" {
   chapter = chapters[each(0..chapters.size)]
-  found = explore(chapter).keys().map(((readings, _)) => readings)
+  found = explore(chapter).keys().map(event => event.readings)
   for meaning in chapter.ship.meanings {
     expect found.any(readings => readings.ship == :obeyed(meaning))
   }

@@ -59,10 +59,7 @@ pub data Dream {
   meanings: List<Meaning>,
 }
 
-pub type Reading =
-  | obeyed(Meaning)
-  | blocked(Fact)  // It could mean something, if it weren't for this.
-  | meaningless
+pub type Reading = obeyed(Meaning) | not_understood
 
 pub fn Reading.makes_sense(self) -> Bool { self is :obeyed(_) }
 
@@ -88,18 +85,9 @@ pub fn Dream.read(self, scene: Scene, command: Command) -> Reading {
     }
   }
 
-  // What's said to be in the way is really there, and a meaning needs that thing to be different.
-  claim if result is :blocked(fact) {
-    scene.facts.has(fact) and any meaning in @meanings {
-      meaning.command == command
-        and any need in meaning.needs { need.noun == fact.noun and need != fact }
-    }
-  }
-
   fitting =
     @meanings.first_where(meaning => meaning.command == command and scene.has_all(meaning.needs))
-  if fitting is some(meaning) { return :obeyed(meaning) }
-  if @obstacle(scene, command) is some(fact) { :blocked(fact) } else { :meaningless }
+  if fitting is some(meaning) { :obeyed(meaning) } else { :not_understood }
 }
 
 spec fn fits(meaning: Meaning, scene: Scene, command: Command) -> Bool {
@@ -108,12 +96,4 @@ spec fn fits(meaning: Meaning, scene: Scene, command: Command) -> Bool {
 
 spec fn none_fits(meanings: [Meaning], scene: Scene, command: Command) -> Bool {
   every meaning in meanings { not fits(meaning, scene, command) }
-}
-
-// Returns a fact that stands in the way of the meaning that comes nearest to fitting.
-fn Dream.obstacle(self, scene: Scene, command: Command) -> Fact? {
-  candidates = @meanings.filter(meaning => meaning.command == command)
-  nearest = try candidates.min_by(meaning => meaning.needs.count(need => not scene.facts.has(need)))
-  unmet = try nearest.needs.first_where(need => not scene.facts.has(need))
-  scene.facts.first_where(fact => fact.noun == unmet.noun)
 }

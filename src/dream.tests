@@ -42,17 +42,8 @@ test "if two meanings fit, the first that's written is used" {
   }
 }
 
-test "what's in the way is taken from the meaning that comes nearest to fitting" {
-  fading = Fact(:chord, "fading")
-  expect reading([bow_held, fading], Command(:take, :bow)) == :blocked(fading)
-}
-
-test "a command that comes too early names what's in its way" {
-  expect reading(recital.start, Command(:strike, :chord)) == :blocked(bow_down)
-}
-
-test "a command that the dream has no use for is meaningless" {
-  expect reading(recital.start, Command(:strike, :bow)) == :meaningless
+test "a command isn't understood if it comes too early, or the dream has no use for it" {
+  expect reading(recital.start, Command(:strike, each(:chord, :bow))) == :not_understood
 }
 
 test "a change replaces the fact about its noun, and keeps the order" {

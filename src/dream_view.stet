@@ -5,7 +5,8 @@ import ./dream { Dream, Fact, Reading }
 import ./game { Game }
 import ./night { Night, Readings, Sleep, Sleeper }
 import ./pictures
-import ./words { Noun }
+import ./reasons
+import ./words { Command, Noun }
 
 pub table Side | sleeper_name: Str | place: Str     | color: Color {
   ship         | "Mara"            | "ship"         | :cyan
@@ -123,8 +124,7 @@ fn show_story(side: Side, game: Game) {
   sleeper = side.sleeper(game.now.night)
   match own {
     :obeyed(meaning) => ui.text(meaning.story, prose)
-    :blocked(fact) => ui.text("Not while {sentence(side, fact)}.", prose)
-    :meaningless => ui.text("Those words mean nothing here.", prose)
+    :not_understood => ui.text(excuse(side, game, heard.command), prose)
   }
 
   if other.makes_sense() and not own.makes_sense() {
@@ -137,8 +137,13 @@ fn show_story(side: Side, game: Game) {
   }
 }
 
-fn sentence(side: Side, fact: Fact) -> Text {
-  "the {side.spelling(fact.noun)} {if fact.noun.is_plural { "are" } else { "is" }} {fact.text}"
+// The reason comes from the scene that heard the command, which a spill may have changed since.
+fn excuse(side: Side, game: Game, command: Command) -> Text {
+  before = game.past.last() else panic("a command has a turn before it")
+  found = reasons.obstacle(side.dream(game), side.sleeper(before.night).scene, command)
+  fact = found else return "Those words mean nothing here."
+  verb = if fact.noun.is_plural { "are" } else { "is" }
+  "Not while the {side.spelling(fact.noun)} {verb} {fact.text}."
 }
 
 fn show_wish(side: Side, game: Game) {

@@ -124,6 +124,13 @@ test "a dream that can't obey says why, in its own spelling" {
     .contains("Not while the hands are hidden by a ropeless curtain.")
 }
 
+test "the reason is what stood in the way before the other dream spilled in" {
+  needs_wind = Meaning { command: sample.raise_wind, needs: [sample.blowing], story: "" }
+  hall = Dream { ..sample.chapter.hall, meanings: [needs_wind] }
+  right = halves(frame_after(Chapter { ..sample.chapter, hall }, "rw\r"))[1]
+  expect right.contains("wind blowing") and right.contains("Not while the wind is calm.")
+}
+
 fn style_of(frame: tui.Frame, text: Str) -> Style? {
   for row in frame.runs() {
     if row.first_where(run => run.text.contains(text)) is some(found) { return found.style }
