@@ -131,6 +131,14 @@ test "the reason is what stood in the way before the other dream spilled in" {
   expect right.contains("wind blowing") and right.contains("Not while the wind is calm.")
 }
 
+test "a dream doesn't blame a thing that's just as the command will need it" {
+  // The crew has its shanty and the curtain is up. To raise the line again, they must trade it
+  // back.
+  [left, right] = halves(frame_after(dawn.chapter, "pg\rsg\rpl\rrl\rrl\r"))
+  expect left.contains("Not while the line is a tune that wants a chorus.")
+  expect right.contains("Not while the line is a rope, tied to the curtain.")
+}
+
 fn style_of(frame: tui.Frame, text: Str) -> Style? {
   for row in frame.runs() {
     if row.first_where(run => run.text.contains(text)) is some(found) { return found.style }
