@@ -177,6 +177,32 @@ test "every meaning that's written can be found by a player" {
   }
 }
 
+// A player who believes the clue will set out to change that thing, so that has to be worth doing.
+test "if a command can work later, it can work once the thing that was blamed has changed" {
+  set_time_limit(120s)
+  chapter = chapters[each(0..chapters.size)]
+  nodes = model.reachable(chapter, counts_stirs: false)
+  var false_clues = Set<Text>()
+  for at, node in nodes {
+    var night = chapter.start()
+    for command in node.path { night = chapter.obey(night, command) }
+    later = model.ahead(nodes, at).map(next => nodes[next].position)
+
+    for command, _ in node.exits {
+      for side, blamed in obstacles(chapter, night, command) {
+        fact = blamed else continue
+        if model.meanings(chapter, node.position, command)[side] is not none { continue }
+        working = later.filter(one => model.meanings(chapter, one, command)[side] is not none)
+        if working.size > 0 and working.all(one => one[side].shows([fact])) {
+          false_clues.add("{command}: {fact.noun.name} {fact.text}")
+        }
+      }
+    }
+  }
+
+  expect false_clues.keys() == []
+}
+
 test "whatever happens, all of its text fits on 80 by 24" {
   set_time_limit(120s)
   chapter = chapters[each(0..chapters.size)]

@@ -123,7 +123,22 @@ pub fn stirs_between(earlier: Node, later: Node) -> Int {
   later.position.sum(half => half.stirs) - earlier.position.sum(half => half.stirs)
 }
 
-fn reachable(chapter: Chapter) -> List<Node> {
+// Returns the nights that any commands can lead to from this one, and that one itself.
+pub fn ahead(nodes: [Node], from: Size) -> List<Size> {
+  var found: List<Size> = [from], seen = Set.of([from]), at = 0
+  while at < found.size {
+    for _, next in nodes[found[at]].exits {
+      if seen.add(next) { found.push(next) }
+    }
+
+    at += 1
+  }
+
+  found
+}
+
+// Without `counts_stirs` nobody ever wakes, which shows all that the dreams themselves allow.
+pub fn reachable(chapter: Chapter, counts_stirs: Bool = true) -> List<Node> {
   commands = chapter.hall.start.flat_map(fact => chapter.verbs.map(verb => Command {
     verb,
     noun: fact.noun,
@@ -138,7 +153,11 @@ fn reachable(chapter: Chapter) -> List<Node> {
   while at < nodes.size {
     if nodes[at].outcome is :dreaming {
       for command in commands {
-        position = position_after(chapter, nodes[at].position, command)
+        var position = position_after(chapter, nodes[at].position, command)
+        if not counts_stirs {
+          for edit half in position { half.stirs = 0 }
+        }
+
         number = numbers.get_or_insert(position, nodes.size)
         if number == nodes.size {
           path = nodes[at].path + [command]
