@@ -133,8 +133,8 @@ data Event { readings: Readings, obstacles: [Fact?; 2], outcome: Outcome }
 // Returns what's in the command's way on the ship, and in the hall.
 fn obstacles(chapter: Chapter, before: Night, command: Command) -> [Fact?; 2] {
   [
-    reasons.obstacle(chapter.ship, before.ship.scene, command),
-    reasons.obstacle(chapter.hall, before.hall.scene, command),
+    reasons.obstacle(chapter.ship, chapter.hall, before.ship.scene, command),
+    reasons.obstacle(chapter.hall, chapter.ship, before.hall.scene, command),
   ]
 }
 

@@ -140,7 +140,8 @@ fn show_story(side: Side, game: Game) {
 // The reason comes from the scene that heard the command, which a spill may have changed since.
 fn excuse(side: Side, game: Game, command: Command) -> Text {
   before = game.past.last() else panic("a command has a turn before it")
-  found = reasons.obstacle(side.dream(game), side.sleeper(before.night).scene, command)
+  scene = side.sleeper(before.night).scene
+  found = reasons.obstacle(side.dream(game), side.other().dream(game), scene, command)
   fact = found else return "Those words mean nothing here."
   verb = if fact.noun.is_plural { "are" } else { "is" }
   "Not while the {side.spelling(fact.noun)} {verb} {fact.text}."

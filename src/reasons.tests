@@ -20,13 +20,32 @@ const recital = Dream {
   ],
 }
 
-fn obstacle_in(facts: [Fact], command: Command) -> Fact? {
-  obstacle(recital, Scene { facts }, command)
+const silence = Dream { ..recital, meanings: [] }
+
+// Beside this dream, none of the recital's meanings is ever past.
+const meddler = Dream {
+  ..recital,
+  meanings: [Meaning { command: strike_chord, spills: recital.start, story: "" }],
+}
+
+fn obstacle_in(facts: [Fact], command: Command, other: Dream = silence) -> Fact? {
+  obstacle(recital, other, Scene { facts }, command)
 }
 
 test "what's in the way is taken from the meaning that comes nearest to fitting" {
   fading = Fact(:chord, "fading")
-  expect obstacle_in([bow_held, fading], take_bow) == fading
+  expect obstacle_in([bow_held, fading], take_bow, each(silence, meddler)) == fading
+}
+
+test "a meaning that has had its turn is passed over, unless a spill could bring it back" {
+  expect obstacle_in([bow_held, unplayed], take_bow) == unplayed
+
+  expect obstacle_in([bow_held, unplayed], take_bow, meddler) == bow_held
+}
+
+test "a command that can never work again still names what's in its way" {
+  broken = Fact(:bow, "broken")
+  expect obstacle_in([broken, unplayed], strike_chord) == broken
 }
 
 test "a command that comes too early names what's in its way" {
