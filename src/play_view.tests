@@ -23,6 +23,10 @@ test "Backspace erases a word" {
   expect screen_after("tb\x7f\x7f\x7f") == screen_after("")
 }
 
+test "Backspace erases a word on a terminal that sends it as Ctrl-H" {
+  expect screen_after("tb\x08") == screen_after("t")
+}
+
 test "a letter that begins no word is explained" {
   expect screen_after("z").contains("No verb here begins with z.")
   expect screen_after("tz").contains("No noun here begins with z.")
