@@ -58,6 +58,21 @@ test "a win can be undone or started over, and its stars go with it" {
   expect screen_after("\r{solution}xu") == screen_after("\r{solution}")
 }
 
+// Terminals send each of these keys in two ways.
+table TwoWayKey | usual: Str | other: Str {
+  backspace     | "\x7f"     | "\x08"
+  up            | "\x1b[A"   | "\x1bOA"
+  down          | "\x1b[B"   | "\x1bOB"
+  home          | "\x1b[H"   | "\x1bOH"
+  end           | "\x1b[F"   | "\x1bOF"
+}
+
+test "a key does the same on every screen, whichever way the terminal sends it" {
+  key = each(TwoWayKey.all)
+  before = each("", "\x1b[B", "\r", "\rt", "\rtb", "\r?", "\rz", "\rsb\rsb\rsb\r?", "\r{solution}")
+  expect screen_after("{before}{key.other}\r") == screen_after("{before}{key.usual}\r")
+}
+
 type Extent = Int where 0 <= it <= 130
 
 test "any keys can be pressed on a terminal of any size" (
