@@ -33,7 +33,7 @@ pub fn show(edit play: Play) {
 
 fn handle_keys(edit play: Play) {
   if play.draft is :ready(_) and ui.is_pressed(:enter, help: "say") { play.say() }
-  if play.draft is not :empty and ui.is_pressed(:backspace, help: "erase") { play.erase_word() }
+  if play.draft is not :empty and is_backspace_pressed() { play.erase_word() }
   if ui.is_pressed(:char('u'), help: "undo") or ui.is_pressed(:char('U')) { play.undo() }
   if ui.is_pressed(:char('x'), help: "start over") or ui.is_pressed(:char('X')) {
     play.start_over()
@@ -51,6 +51,11 @@ fn handle_keys(edit play: Play) {
       true
     })
   }
+}
+
+// Some terminals send Backspace as Ctrl-H.
+fn is_backspace_pressed() -> Bool {
+  ui.is_pressed(:backspace, help: "erase") or ui.is_pressed(:char('h'), mods: :ctrl)
 }
 
 fn show_heading(game: Game) {
