@@ -35,7 +35,7 @@ These hold for any chapter that could be written:
 - A hinted command wakes nobody, and begins a win with the fewest stirs that are still possible.
 - A hint says to undo exactly when the night can't be won, and just as far as the latest turn that could.
 
-The proofs stop at the rules. They don't cover the keys that make a command, or the screen that shows what it did. They don't say that a hint's search ends, and asking for one in a chapter with no solution would panic. A meaning that named a thing outside its scene, or changed one thing twice, would lose that change.
+The proofs stop at the rules. They don't cover the keys that make a command, or the screen that shows what it did, with its "Not while…" clues. They don't say that a hint's search ends, and asking for one in a chapter with no solution would panic. A meaning that named a thing outside its scene, or changed one thing twice, would lose that change. Tests check that no supplied chapter has these faults.
 
 ## What's only tested
 The tests have a second version of the rules, src/model.tests, which calls none of the game's functions. They compare the two in every night that can be reached in the five chapters:
@@ -43,11 +43,12 @@ The tests have a second version of the rules, src/model.tests, which calls none 
 - Each hint is on a shortest of the quietest wins, so following hints ends in peace.
 - Each chapter's count of fewest stirs is right, and just those wins get the second star.
 - Each half of the screen shows its own sleeper's meter and face, and its own things and wish.
+- If a command can still be made to work, some way of doing so changes the thing that "Not while…" blames.
 
 They also check that:
 - Each supplied chapter has a solution that wakes nobody, and no change that would be lost. src/book.tests plays the solutions, so it has spoilers.
 - Every story can be reached, is told on its own half with any stir or spill, and fits on 80 by 24.
-- The keys, the colors of changed things and the reasons for not obeying are right, on examples.
+- The keys, the colors of changed things and the wording of the clues are right, on examples.
 
 ## The code
-src/dream.stet, night.stet and game.stet have the rules, and src/chapters/ has the writing. To add a chapter, list it in src/book.stet and give it a walkthrough in src/book.tests. If you change a rule, change it in src/model.tests too.
+src/dream.stet, night.stet and game.stet have the rules, src/reasons.stet picks the clues, and src/chapters/ has the writing. To add a chapter, list it in src/book.stet and give it a walkthrough in src/book.tests. If you change a rule, change it in src/model.tests too.
