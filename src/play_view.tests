@@ -1,12 +1,15 @@
 import ./book
+import ./chapters/fog
+import ./chapters/tuning
+import ./night { Chapter }
 
 fn render(edit session: ui.Session, edit play: Play) -> Text {
   session.render((edit provider) => with ui.View = edit provider { show(edit play) }).text()
 }
 
-// Returns the text of the first chapter's screen after these keys are typed.
-fn screen_after(keys: Str) -> Text {
-  var play = Play(book.chapters[0]), session = ui.Session.new((80, 23))
+// Returns the text of a chapter's screen after these keys are typed.
+fn screen_after(keys: Str, chapter: Chapter = tuning.chapter) -> Text {
+  var play = Play(chapter), session = ui.Session.new((80, 23))
   session.send_keys(keys)
   render(edit session, edit play)
 }
@@ -16,6 +19,22 @@ test "two letters make a command, and nothing happens until Enter" {
   expect screen_after("TB").contains("> take the bow")
   expect screen_after("tb").contains("lying across a chair")
   expect screen_after("t\r") == screen_after("t")
+}
+
+test "a command that's typed in full is whispered as typed, and is one turn" {
+  var keys = ""
+  for line in ["take the lead", "sound the bar", "clear the horn"] {
+    keys.add("{line}\r")
+    expect screen_after(keys, fog.chapter).contains("You whisper, “{line}.”")
+  }
+
+  screen = screen_after(keys, fog.chapter)
+  expect screen.count("fast asleep") == 2
+  expect screen.contains("lead   swinging from Mara's hand")
+  expect screen.contains("bar    ahead, with a deep channel")
+  expect screen.contains("horn   ready to call the pilot")
+  expect screen_after("{keys}uu", fog.chapter) == screen_after("tl\r", fog.chapter)
+  expect screen_after("{keys}uuu", fog.chapter) == screen_after("", fog.chapter)
 }
 
 test "Backspace erases a word" {
