@@ -173,3 +173,24 @@ pub fn reachable(chapter: Chapter, counts_stirs: Bool = true) -> List<Node> {
 
   nodes
 }
+
+// Returns every line that says a command, in lower case and with no extra spaces.
+pub fn spellings(chapter: Chapter) -> List<(Text, Command)> {
+  var lines = List<(Text, Command)>()
+  for verb in chapter.verbs {
+    for fact in chapter.hall.start {
+      command = Command { verb, noun: fact.noun }
+      for noun in [fact.noun.name, fact.noun.aboard] {
+        lines.push_unique(("{verb.name[..1]}{noun[..1]}", command))
+        for first in [verb.name, verb.name[..1]] {
+          for last in [noun, noun[..1]] {
+            lines.push_unique(("{first} {last}", command))
+            lines.push_unique(("{first} the {last}", command))
+          }
+        }
+      }
+    }
+  }
+
+  lines
+}

@@ -1,6 +1,7 @@
 import ./book
 import ./chapters/fog
 import ./chapters/tuning
+import ./model
 import ./night { Chapter }
 
 fn render(edit session: ui.Session, edit play: Play) -> Text {
@@ -12,6 +13,13 @@ fn screen_after(keys: Str, chapter: Chapter = tuning.chapter) -> Text {
   var play = Play(chapter), session = ui.Session.new((80, 23))
   session.send_keys(keys)
   render(edit session, edit play)
+}
+
+fn game_after(keys: Str, chapter: Chapter) -> Game {
+  var play = Play(chapter), session = ui.Session.new((80, 23))
+  session.send_keys(keys)
+  _ = render(edit session, edit play)
+  play.game
 }
 
 test "two letters make a command, and nothing happens until Enter" {
@@ -35,6 +43,61 @@ test "a command that's typed in full is whispered as typed, and is one turn" {
   expect screen.contains("horn   ready to call the pilot")
   expect screen_after("{keys}uu", fog.chapter) == screen_after("tl\r", fog.chapter)
   expect screen_after("{keys}uuu", fog.chapter) == screen_after("", fog.chapter)
+}
+
+// These two begin a turn into the chapter, so that an undo or a fresh start would show.
+test "every way to type a command says that command, and does nothing else" {
+  set_time_limit(120s)
+  chapter = book.chapters[each(0..book.chapters.size)]
+  before = game_after("?\r", chapter)
+  for (line, command) in model.spellings(chapter) {
+    var expected = copy before
+    expected.say(command)
+    expect game_after("?\r{line}\r", chapter) == expected
+  }
+}
+
+const slips = "tTsbBhkqeouUxzé   ".char_list()
+const shortcuts_and_space = ascii_set("ux ")
+
+type Typo = add(at: u8, slip: u8) | leave_out(at: u8) | capitalize(at: u8)
+type Typos = List<Typo> where it.size <= 3
+
+fn mistyped(line: Str, typos: Typos) -> Text {
+  var keys = line.char_list().map(key => "{key}") + [""]
+  for typo in typos {
+    match typo {
+      :add(at, slip) => keys.insert(at % keys.size, "{slips[slip % slips.size]}")
+      :leave_out(at) => keys[at % keys.size] = ""
+      :capitalize(at) => keys[at % keys.size] = keys[at % keys.size].upper_ascii()
+    }
+  }
+
+  keys.join("")
+}
+
+test "a line with typos says the command that it spells, or else says nothing" (
+  number: u8,
+  choice: u16,
+  typos: Typos,
+) {
+  set_time_limit(120s)
+  chapter = book.chapters[number % book.chapters.size]
+  spellings = model.spellings(chapter)
+  line = mistyped(spellings[choice % spellings.size].0, typos)
+  var expected = game_after("?\r", chapter)
+
+  // Until something has been typed, u and x are shortcuts.
+  keys = line.lower_ascii()
+  start = keys.skip(0, shortcuts_and_space)
+  for key in keys[..start].chars {
+    if key == 'u' { expected.undo() }
+    if key == 'x' { expected.start_over() }
+  }
+
+  tidied = keys[start..].words().list().join(" ")
+  if spellings.first_where(one => one.0 == tidied) is some((_, command)) { expected.say(command) }
+  expect game_after("?\r{line}\r", chapter) == expected
 }
 
 test "Backspace erases a word" {
