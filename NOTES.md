@@ -12,6 +12,7 @@ None.
 6. A hint never leads me to wake someone, and never calls a night lost that can still be won.
 7. The list shows the best stars that I have won in each chapter, never fewer and never more.
 8. A thing is highlighted exactly when the last command changed it.
+9. The game says only the command that I typed, or the suggestion that I accepted. Typing one of the chapter's commands never undoes a turn.
 
 ## Other rules
 - A command that makes sense in neither dream changes nothing and stirs nobody.
@@ -27,3 +28,6 @@ None.
 - Once a chapter has been won, the list shows its best stars until the program ends, in place of "dreaming" or "awake". The ending's own line rates the win that was just made.
 - A highlighted thing has the other dream's color if a spill set it. "Spills in" is shown even when the spill changed nothing.
 - Quitting doesn't ask first.
+- The line takes letters of any alphabet, and spaces. Digits and punctuation are ignored, and so is a space when nothing has been typed.
+- Enter does nothing on an empty line. On any other line that isn't a command, its notice is about the first word at fault.
+- A suggestion replaces the line, and doesn't count as typed. A letter typed over all of it begins a new line. Backspace erases its noun and then its verb, and in between another noun can be typed. A hint that says to undo empties the line.

@@ -10,13 +10,15 @@ It needs a terminal of 80 by 24 or more to show everything.
     stet build
     tmp/main
 
-Press Enter to open the first chapter, and then `t`, `b` and Enter to say "take the bow".
+Press Enter to open the first chapter. Then type "take the bow", or just `tb`, and press Enter.
+
+A command is one of the chapter's verbs, an optional "the", and one of its nouns in either spelling. The verb and the noun may each be whole or just a first letter. Capitals and extra spaces don't matter. A line can't begin with `u` or `x`, since those undo and start over when you have typed nothing.
 
 | Key | What it does |
 |-|-|
-| a letter | picks the verb, and then the noun, that begins with it |
-| Enter | says the command |
-| Backspace | erases a word |
+| a letter or a space | adds to the line |
+| Enter | says the command, or says which word is unknown or missing |
+| Backspace | erases the last letter or space, or a word of a suggestion |
 | `u` | undoes a turn, even after someone has woken |
 | `x` | starts the chapter over, which can be undone too |
 | `?` | suggests the next command, or says how far to undo |

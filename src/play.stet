@@ -1,78 +1,81 @@
-// A game, and the command that the player is putting together for it, one key for each word.
+// A game, and the command that the player is typing for it.
+import unicode
+import ./draft { Draft }
 import ./game { Game }
 import ./hints
+import ./lines { Parsed, Problem }
 import ./night { Chapter }
-import ./words { Command, Noun, Verb }
-
-pub type Draft = empty | begun(Verb) | ready(Command)
 
 pub type Play {
   pub readonly game: Game,
-  pub readonly draft: Draft = :empty,
+  pub readonly draft: Draft = Draft(),
   // A line for the player, which lasts until the next key.
   pub readonly notice: Text = "",
 }
 
 pub fn Play.new(chapter: Chapter) -> Play { Play { game: Game(chapter) } }
 
-// The first letter picks a verb, and the second picks a noun by either of its spellings.
-pub fn Play.type_letter(edit self, letter: Char) {
-  initial = "{letter.lower_ascii()}"
-  match @draft {
-    :empty => {
-      found = @game.chapter.verbs.first_where(verb => verb.name.starts_with(initial))
-      if found is some(verb) {
-        @set_draft(:begun(verb))
-      } else {
-        @notice = "No verb here begins with {initial}."
-      }
+pub fn Play.parsed(self) -> Parsed { lines.parse(@game.chapter, @draft.line()) }
+
+// `key` is a letter or a space.
+pub fn Play.type_key(edit self, key: Char) {
+  @draft.add(key)
+  if @draft.has_typing() { @notice.clear() }
+}
+
+pub fn Play.erase(edit self) {
+  @draft.erase()
+  @notice.clear()
+}
+
+// A line that isn't a command stays, to be corrected.
+pub fn Play.say(edit self) {
+  match @parsed() {
+    :command(command) => {
+      @game.say(command)
+      @clear_line()
     }
-    :begun(verb) => {
-      nouns = @game.chapter.nouns()
-      found = nouns.first_where(
-        noun => noun.name.starts_with(initial) or noun.aboard.starts_with(initial)
-      )
-      if found is some(noun) {
-        @set_draft(:ready(Command(verb, noun)))
-      } else {
-        @notice = "No noun here begins with {initial}."
-      }
-    }
-    :ready(_) => {}
+    :refused(_, problem) => @notice = explain(problem)
   }
 }
 
-pub fn Play.erase_word(edit self) {
-  @set_draft(if @draft is :ready(command) { :begun(command.verb) } else { :empty })
+fn explain(problem: Problem) -> Text {
+  match problem {
+    :missing_verb => "The verb is missing."
+    :unknown_verb(word) => "{quoted(word)} isn't a verb here."
+    :missing_noun => "The noun is missing."
+    :unknown_noun(word) => "{quoted(word)} isn't a noun here."
+    :extra_word(word) => "{quoted(word)} can't follow the noun."
+  }
 }
 
-pub fn Play.say(edit self) {
-  :ready(command) = @draft else return
-  @game.say(command)
-  @set_draft(:empty)
-}
+// A longer word is cut short, so that the notice leaves room for the line.
+const quoted_columns = 24
+
+fn quoted(word: Str) -> Text { "“{unicode.truncate(word, quoted_columns)}”" }
 
 pub fn Play.undo(edit self) {
   @game.undo()
-  @set_draft(:empty)
+  @clear_line()
 }
 
 pub fn Play.start_over(edit self) {
   @game.start_over()
-  @set_draft(:empty)
+  @clear_line()
 }
 
 // A hint fills in the command, and leaves it to the player to say it.
 pub fn Play.ask_for_hint(edit self) {
   match hints.advise(@game) {
-    :say(command) => (@draft, @notice) = (:ready(command), "Try this. Press Enter to say it.")
+    :say(command) =>
+      (@draft, @notice) = (Draft.suggesting(command), "Try this. Press Enter to say it.")
     :undo(turns) => (@draft, @notice) =
-      (:empty, "There's no peace this way. Undo {turns.with_noun("turn", "turns")}.")
+      (Draft(), "There's no peace this way. Undo {turns.with_noun("turn", "turns")}.")
     :finished => {}
   }
 }
 
-fn Play.set_draft(edit self, draft: Draft) {
-  @draft = draft
+fn Play.clear_line(edit self) {
+  @draft = Draft()
   @notice.clear()
 }

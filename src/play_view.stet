@@ -1,10 +1,11 @@
 // The screen of a chapter, with the two dreams side by side and the words below them.
+import unicode
 import extra/term_ui as ui
 import extra/tui { Run, Style }
 import ./dream_view { Side }
 import ./game { Game }
+import ./lines { Parsed }
 import ./play { Play }
-import ./words { Noun, Verb }
 
 const muted = Style { dim: true }
 
@@ -15,15 +16,14 @@ pub fn show(edit play: Play) {
   _ = ui.every("beat", beat)
   is_offbeat = ui.elapsed().ms() / beat.ms() % 2 == 1
 
+  parsed = play.parsed()
   show_heading(play.game)
   ui.row(
     height: :fill,
-    () => for side in Side.all {
-      dream_view.show(side, play.game, chosen_noun(play), is_offbeat)
-    },
+    () => for side in Side.all { dream_view.show(side, play.game, parsed.noun(), is_offbeat) },
   )
   ui.column(height: :fixed(3), padding: (1, 0), () => match play.game.outcome() {
-    :dreaming => show_words(play)
+    :dreaming => show_words(play, parsed)
     :at_peace => show_ending(play.game)
     :woken => show_waking(play)
   })
@@ -32,11 +32,13 @@ pub fn show(edit play: Play) {
 }
 
 fn handle_keys(edit play: Play) {
-  if play.draft is :ready(_) and ui.is_pressed(:enter, help: "say") { play.say() }
-  if play.draft is not :empty and is_backspace_pressed() { play.erase_word() }
-  if ui.is_pressed(:char('u'), help: "undo") or ui.is_pressed(:char('U')) { play.undo() }
-  if ui.is_pressed(:char('x'), help: "start over") or ui.is_pressed(:char('X')) {
-    play.start_over()
+  if not play.draft.is_empty() and ui.is_pressed(:enter, help: "say") { play.say() }
+  if not play.draft.is_empty() and is_backspace_pressed() { play.erase() }
+  if not play.draft.has_typing() {
+    if ui.is_pressed(:char('u'), help: "undo") or ui.is_pressed(:char('U')) { play.undo() }
+    if ui.is_pressed(:char('x'), help: "start over") or ui.is_pressed(:char('X')) {
+      play.start_over()
+    }
   }
 
   if play.game.outcome() is not :at_peace and ui.is_pressed(:char('?'), help: "hint") {
@@ -45,9 +47,9 @@ fn handle_keys(edit play: Play) {
 
   if play.game.outcome() is :dreaming {
     ui.on_event(event => {
-      :key(:char(letter), :plain) = event else return false
-      if letter.lower_ascii() is not 'a'..='z' { return false }
-      play.type_letter(letter)
+      :key(:char(key), :plain) = event else return false
+      if key != ' ' and not unicode.is_letter(key) { return false }
+      play.type_key(key)
       true
     })
   }
@@ -67,39 +69,22 @@ fn show_heading(game: Game) {
   })
 }
 
-fn chosen_verb(play: Play) -> Verb? {
-  match play.draft {
-    :empty => none
-    :begun(verb) => verb
-    :ready(command) => command.verb
-  }
-}
-
-fn chosen_noun(play: Play) -> Noun? {
-  if play.draft is :ready(command) { command.noun } else { none }
-}
-
-fn show_words(play: Play) {
+fn show_words(play: Play, parsed: Parsed) {
   chapter = play.game.chapter
+  has_verb = parsed.verb() is not none
   ui.row(gap: 2, () => {
     ui.label("verbs", muted)
-    for verb in chapter.verbs {
-      show_word(verb.name, play.draft is :empty, chosen_verb(play) == verb)
-    }
+    for verb in chapter.verbs { show_word(verb.name, not has_verb, parsed.verb() == verb) }
   })
 
   ui.row(gap: 2, () => {
     ui.label("nouns", muted)
     for noun in chapter.nouns() {
-      show_word(noun.name, play.draft is :begun(_), chosen_noun(play) == noun)
+      show_word(noun.name, has_verb and parsed.noun() is none, parsed.noun() == noun)
     }
   })
 
-  match play.draft {
-    :empty => show_prompt(play, "…", "Press a verb's first letter.")
-    :begun(verb) => show_prompt(play, "{verb.name} the …", "Press a noun's first letter.")
-    :ready(command) => show_prompt(play, "{command}", "Press Enter to say it.")
-  }
+  show_prompt(play, parsed)
 }
 
 fn show_word(word: Str, is_offered: Bool, is_chosen: Bool) {
@@ -111,11 +96,28 @@ fn show_word(word: Str, is_offered: Bool, is_chosen: Bool) {
   )
 }
 
-fn show_prompt(play: Play, typed: Str, advice: Str) {
+fn show_prompt(play: Play, parsed: Parsed) {
   ui.row(gap: 3, () => {
-    ui.label("> {typed}", Style { bold: true })
-    if play.notice.is_empty() { ui.label(advice, muted) } else { show_notice(play) }
+    ui.label("> {shown_line(play, parsed)}", Style { bold: true })
+    if play.notice.is_empty() { ui.label(advice(parsed), muted) } else { show_notice(play) }
   })
+}
+
+// A command that isn't spelled out is followed by what Enter would say.
+fn shown_line(play: Play, parsed: Parsed) -> Text {
+  line = play.draft.line()
+  match parsed {
+    :command(command) => if line == "{command}" { line } else { "{line} → {command}" }
+    :refused(_, _) => if play.draft.has_typing() { line } else { "{line}…" }
+  }
+}
+
+fn advice(parsed: Parsed) -> Str {
+  match parsed {
+    :command(_) => "Press Enter to say it."
+    :refused(some(_), _) => "Type a noun, in full or by its first letter."
+    :refused(none, _) => "Type a verb and a noun, in full or by first letters."
+  }
 }
 
 fn show_notice(play: Play) { ui.label(play.notice, Style { color: :magenta, bold: true }) }

@@ -1,5 +1,6 @@
 import ./book
 import ./chapters/fog
+import ./chapters/organ
 import ./chapters/tuning
 import ./model
 import ./night { Chapter }
@@ -22,11 +23,22 @@ fn game_after(keys: Str, chapter: Chapter) -> Game {
   play.game
 }
 
-test "two letters make a command, and nothing happens until Enter" {
-  expect screen_after("t").contains("> take the …")
-  expect screen_after("TB").contains("> take the bow")
+fn prompt_after(keys: Str, chapter: Chapter = tuning.chapter) -> Text {
+  screen_after(keys, chapter).lines()[22].trim()
+}
+
+test "two letters make a command, which is shown in full, and nothing happens until Enter" {
+  expect prompt_after("") == "> …   Type a verb and a noun, in full or by first letters."
+  expect prompt_after("t") == "> t   Type a noun, in full or by its first letter."
+  expect prompt_after("TB") == "> TB → take the bow   Press Enter to say it."
+  expect prompt_after("take the bow") == "> take the bow   Press Enter to say it."
   expect screen_after("tb").contains("lying across a chair")
-  expect screen_after("t\r") == screen_after("t")
+  expect game_after("t\r", tuning.chapter) == Game(tuning.chapter)
+}
+
+test "either spelling will do, and capitals and extra spaces don't matter" {
+  line = each("raise the key", "raise the quay", " RAISE  Quay ", "r the k", "r k", "rk", "rq")
+  expect screen_after("{line}\r", organ.chapter).contains("You whisper, “raise the key.”")
 }
 
 test "a command that's typed in full is whispered as typed, and is one turn" {
@@ -100,18 +112,73 @@ test "a line with typos says the command that it spells, or else says nothing" (
   expect game_after("?\r{line}\r", chapter) == expected
 }
 
-test "Backspace erases a word" {
+test "Backspace erases a letter or a space" {
   expect screen_after("tb\x7f") == screen_after("t")
+  expect screen_after("take é\x7f\x7f") == screen_after("take")
   expect screen_after("tb\x7f\x7f\x7f") == screen_after("")
 }
 
-test "Backspace erases a word on a terminal that sends it as Ctrl-H" {
+test "Backspace erases on a terminal that sends it as Ctrl-H" {
   expect screen_after("tb\x08") == screen_after("t")
 }
 
-test "a letter that begins no word is explained" {
-  expect screen_after("z").contains("No verb here begins with z.")
-  expect screen_after("tz").contains("No noun here begins with z.")
+test "a line that isn't a command stays, and a notice says which word is unknown or missing" {
+  (line, notice) = each(
+    ("hit the bar", "“hit” isn't a verb here."),
+    ("tak the bar", "“tak” isn't a verb here."),
+    ("z", "“z” isn't a verb here."),
+    ("é", "“é” isn't a verb here."),
+    ("tb now", "“tb” isn't a verb here."),
+    ("the bar", "The verb is missing."),
+    ("take the box", "“box” isn't a noun here."),
+    ("take the the bar", "“the” isn't a noun here."),
+    ("tz", "“z” isn't a noun here."),
+    ("sound", "The noun is missing."),
+    ("take the", "The noun is missing."),
+    ("take the lead now", "“now” can't follow the noun."),
+  )
+  expect prompt_after("tl\r{line}\r", fog.chapter) == "> {line}   {notice}"
+  expect game_after("tl\r{line}\r", fog.chapter) == game_after("tl\r", fog.chapter)
+}
+
+test "a line that was refused can be corrected" {
+  refused = "tl\rtake the box\r"
+  expect not prompt_after("{refused}{each("\x7f", "y")}", fog.chapter).contains("isn't")
+  expect screen_after("{refused}\x7f\x7far\r", fog.chapter).contains("You whisper, “take the bar.”")
+}
+
+test "Enter and a space do nothing on an empty line" {
+  before = each("tb\r", "sb\rsb\r?")
+  expect screen_after("{before}{each("\r", " ")}") == screen_after(before)
+}
+
+test "digits and punctuation are ignored" {
+  expect screen_after("7take the bow.") == screen_after("take the bow")
+}
+
+test "u and x are letters, unless nothing has been typed" {
+  key = each("u", "x", "U", "X")
+  expect prompt_after("tb\rt{key}").starts_with("> t{key} ")
+  expect game_after("tb\rt{key}", tuning.chapter) == game_after("tb\r", tuning.chapter)
+
+  untyped = each(" ", "t\x7f", "?", "? ", "take?", "?\x7f", "?\x7f ", "?\x7fp\x7f")
+  expect screen_after("tb\r{untyped}{key}") == screen_after("")
+  expect screen_after("?{key}") == screen_after("")
+}
+
+test "a suggestion replaces the line, and a letter that's typed over it begins a new one" {
+  expect screen_after("strike the?") == screen_after("?")
+  expect screen_after("? ") == screen_after("?")
+  expect screen_after("?s") == screen_after("s")
+  expect screen_after("?strike the bow\r").contains("You whisper, “strike the bow.”")
+}
+
+test "Backspace erases a suggestion a word at a time, and another noun can follow its verb" {
+  expect prompt_after("?\x7f").starts_with("> take the … ")
+  expect prompt_after("?\x7f\r") == "> take the …   The noun is missing."
+  expect screen_after("?\x7f\x7f") == screen_after("")
+  expect screen_after("?\x7fp\x7f") == screen_after("?\x7f")
+  expect screen_after("?\x7f{each("p", "pitch")}\r") == screen_after("tp\r")
 }
 
 test "the same words do different things on the two halves" {
