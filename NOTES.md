@@ -31,3 +31,4 @@ None.
 - The line takes letters of any alphabet, and spaces. Digits and punctuation are ignored, and so is a space when nothing has been typed.
 - Enter does nothing on an empty line. On any other line that isn't a command, its notice is about the first word at fault.
 - A suggestion replaces the line, and doesn't count as typed. A letter typed over all of it begins a new line. Backspace erases its noun and then its verb, and in between another noun can be typed. A hint that says to undo empties the line.
+- A line that's too long hides the prompt's advice, and then shows just its end, beside any notice.

@@ -96,11 +96,25 @@ fn show_word(word: Str, is_offered: Bool, is_chosen: Bool) {
   )
 }
 
+const prompt_gap = 3
+
+// A long line pushes the advice out, but leaves room for a notice.
 fn show_prompt(play: Play, parsed: Parsed) {
-  ui.row(gap: 3, () => {
-    ui.label("> {shown_line(play, parsed)}", Style { bold: true })
-    if play.notice.is_empty() { ui.label(advice(parsed), muted) } else { show_notice(play) }
-  })
+  reserved = if play.notice.is_empty() {
+    0
+  } else {
+    prompt_gap + unicode.display_width(play.notice)
+  }
+
+  ui.with_size(height: :fixed(1), (columns, _) => ui.row(gap: prompt_gap, () => {
+    line = "> {unicode.truncate_start(shown_line(play, parsed), columns - "> ".size - reserved)}"
+    ui.label(line, Style { bold: true })
+    if not play.notice.is_empty() {
+      show_notice(play)
+    } else if unicode.display_width(line) + prompt_gap + advice(parsed).size <= columns {
+      ui.label(advice(parsed), muted)
+    }
+  }))
 }
 
 // A command that isn't spelled out is followed by what Enter would say.

@@ -147,6 +147,24 @@ test "a line that was refused can be corrected" {
   expect screen_after("{refused}\x7f\x7far\r", fog.chapter).contains("You whisper, “take the bar.”")
 }
 
+test "a line is shown whole if it fits, and otherwise shows its end" {
+  fitting = "{"a".repeat(73)}end"
+  expect prompt_after(fitting) == "> {fitting}"
+  expect prompt_after("{fitting}s") == "> …{"a".repeat(71)}ends"
+  expect prompt_after("take{" ".repeat(100)}bow").ends_with(" bow → take the bow")
+}
+
+test "a notice fits beside the end of a long line" {
+  word = "{each("a", "語").repeat(each(20, 45, 100))}end"
+  (start, complaint) = each(
+    ("", "isn't a verb here."),
+    ("take the ", "isn't a noun here."),
+    ("take the bow ", "can't follow the noun."),
+  )
+  prompt = prompt_after("{start}{word}\r")
+  expect prompt.contains("end   “{word.first_bytes(12)}") and prompt.ends_with("” {complaint}")
+}
+
 test "Enter and a space do nothing on an empty line" {
   before = each("tb\r", "sb\rsb\r?")
   expect screen_after("{before}{each("\r", " ")}") == screen_after(before)
