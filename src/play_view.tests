@@ -3,7 +3,7 @@ import ./chapters/fog
 import ./chapters/organ
 import ./chapters/tuning
 import ./model
-import ./night { Chapter }
+import ./night { Chapter, Outcome }
 
 fn render(edit session: ui.Session, edit play: Play) -> Text {
   session.render((edit provider) => with ui.View = edit provider { show(edit play) }).text()
@@ -110,6 +110,29 @@ test "a line with typos says the command that it spells, or else says nothing" (
   tidied = keys[start..].words().list().join(" ")
   if spellings.first_where(one => one.0 == tidied) is some((_, command)) { expected.say(command) }
   expect game_after("?\r{line}\r", chapter) == expected
+}
+
+// Returns keys that play a chapter until it ends that way.
+fn keys_to(ending: Outcome, chapter: Chapter) -> Text {
+  nodes = model.reachable(chapter)
+  end = nodes.first_where(node => node.outcome == ending) else panic("it can end either way")
+  end.path.map(command => "{command}\r").join("")
+}
+
+test "a command that's typed after a chapter has ended changes nothing" {
+  set_time_limit(120s)
+  chapter = book.chapters[each(0..book.chapters.size)]
+  ending = each(Outcome.woken, :at_peace)
+  var play = Play(chapter), session = ui.Session.new((80, 23))
+  session.send_keys(keys_to(ending, chapter))
+  screen = render(edit session, edit play)
+  ended = play.game
+  expect ended.outcome() == ending
+
+  for (line, _) in model.spellings(chapter) {
+    session.send_keys("{line}\r{line.upper_ascii()}\r")
+    expect render(edit session, edit play) == screen and play.game == ended
+  }
 }
 
 test "Backspace erases a letter or a space" {
