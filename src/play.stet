@@ -17,19 +17,33 @@ pub fn Play.new(chapter: Chapter) -> Play { Play { game: Game(chapter) } }
 
 pub fn Play.parsed(self) -> Parsed { lines.parse(@game.chapter, @draft.line()) }
 
+// After an ending the line is still kept, but it's neither shown nor said.
+pub fn Play.has_prompt(self) -> Bool { @game.outcome() is :dreaming }
+
+// Returns true if u or x belongs in the line, and so isn't a shortcut. A line that can't be seen
+// takes one only inside a word, such as "sound", so that a stray key doesn't stop undo working.
+pub fn Play.takes_as_letter(self, key: Char) -> Bool {
+  @draft.has_typing() and (@has_prompt() or lines.continues_word(@game.chapter, @draft.line(), key))
+}
+
 // `key` is a letter or a space.
 pub fn Play.type_key(edit self, key: Char) {
   @draft.add(key)
-  if @draft.has_typing() { @notice.clear() }
+  if @has_prompt() and @draft.has_typing() { @notice.clear() }
 }
 
 pub fn Play.erase(edit self) {
   @draft.erase()
-  @notice.clear()
+  if @has_prompt() { @notice.clear() }
 }
 
 // A line that isn't a command stays, to be corrected.
 pub fn Play.say(edit self) {
+  if not @has_prompt() {
+    @draft = Draft()
+    return
+  }
+
   match @parsed() {
     :command(command) => {
       @game.say(command)

@@ -16,14 +16,14 @@ pub fn show(edit play: Play) {
   _ = ui.every("beat", beat)
   is_offbeat = ui.elapsed().ms() / beat.ms() % 2 == 1
 
-  parsed = play.parsed()
+  chosen = if play.has_prompt() { play.parsed().noun() } else { none }
   show_heading(play.game)
   ui.row(
     height: :fill,
-    () => for side in Side.all { dream_view.show(side, play.game, parsed.noun(), is_offbeat) },
+    () => for side in Side.all { dream_view.show(side, play.game, chosen, is_offbeat) },
   )
   ui.column(height: :fixed(3), padding: (1, 0), () => match play.game.outcome() {
-    :dreaming => show_words(play, parsed)
+    :dreaming => show_words(play)
     :at_peace => show_ending(play.game)
     :woken => show_waking(play)
   })
@@ -32,32 +32,31 @@ pub fn show(edit play: Play) {
 }
 
 fn handle_keys(edit play: Play) {
-  if not play.draft.is_empty() and ui.is_pressed(:enter, help: "say") { play.say() }
-  if not play.draft.is_empty() and is_backspace_pressed() { play.erase() }
-  if not play.draft.has_typing() {
-    if ui.is_pressed(:char('u'), help: "undo") or ui.is_pressed(:char('U')) { play.undo() }
-    if ui.is_pressed(:char('x'), help: "start over") or ui.is_pressed(:char('X')) {
-      play.start_over()
-    }
-  }
-
+  (say, erase) = if play.has_prompt() { ("say", "erase") } else { ("", "") }
+  if not play.draft.is_empty() and ui.is_pressed(:enter, help: say) { play.say() }
+  if not play.draft.is_empty() and is_backspace_pressed(help: erase) { play.erase() }
+  if is_shortcut_pressed(play, 'u', help: "undo") { play.undo() }
+  if is_shortcut_pressed(play, 'x', help: "start over") { play.start_over() }
   if play.game.outcome() is not :at_peace and ui.is_pressed(:char('?'), help: "hint") {
     play.ask_for_hint()
   }
 
-  if play.game.outcome() is :dreaming {
-    ui.on_event(event => {
-      :key(:char(key), :plain) = event else return false
-      if key != ' ' and not unicode.is_letter(key) { return false }
-      play.type_key(key)
-      true
-    })
-  }
+  ui.on_event(event => {
+    :key(:char(key), :plain) = event else return false
+    if key != ' ' and not unicode.is_letter(key) { return false }
+    play.type_key(key)
+    true
+  })
+}
+
+fn is_shortcut_pressed(play: Play, key: Char, help: Str) -> Bool {
+  if play.takes_as_letter(key) { return false }
+  ui.is_pressed(:char(key), help: help) or ui.is_pressed(:char(key.upper_ascii()))
 }
 
 // Some terminals send Backspace as Ctrl-H.
-fn is_backspace_pressed() -> Bool {
-  ui.is_pressed(:backspace, help: "erase") or ui.is_pressed(:char('h'), mods: :ctrl)
+fn is_backspace_pressed(help: Str) -> Bool {
+  ui.is_pressed(:backspace, help: help) or ui.is_pressed(:char('h'), mods: :ctrl)
 }
 
 fn show_heading(game: Game) {
@@ -69,8 +68,9 @@ fn show_heading(game: Game) {
   })
 }
 
-fn show_words(play: Play, parsed: Parsed) {
+fn show_words(play: Play) {
   chapter = play.game.chapter
+  parsed = play.parsed()
   has_verb = parsed.verb() is not none
   ui.row(gap: 2, () => {
     ui.label("verbs", muted)

@@ -135,6 +135,16 @@ test "a command that's typed after a chapter has ended changes nothing" {
   }
 }
 
+test "after an ending, u and x work unless they go on with a word" {
+  ended = keys_to(each(Outcome.woken, :at_peace), organ.chapter)
+  stray = each("z", "tb", "sound", "so ", "so\r", "so\x7f")
+  key = each("u", "x")
+  expect screen_after("{ended}?{stray}", organ.chapter) == screen_after("{ended}?", organ.chapter)
+  expect screen_after("{ended}{stray}{key}", organ.chapter)
+    == screen_after("{ended}{key}", organ.chapter)
+  expect game_after("{ended}{stray}sp\x7found", organ.chapter) == game_after(ended, organ.chapter)
+}
+
 test "Backspace erases a letter or a space" {
   expect screen_after("tb\x7f") == screen_after("t")
   expect screen_after("take é\x7f\x7f") == screen_after("take")
