@@ -24,7 +24,7 @@ A command is one of the chapter's verbs, an optional "the", and one of its nouns
 | `?` | suggests the next command, or says how far to undo |
 | Esc | returns to the list of chapters, where `q` quits |
 
-Nothing is saved, and every chapter is open from the start.
+The list shows your best stars in each chapter until you quit. Nothing is saved, and every chapter is open from the start.
 
 ## What's proved
 These hold for any chapter that could be written:

@@ -45,6 +45,13 @@ pub fn Game.stirs(self) -> Int { @now.night.stirs() - @chapter.start().stirs() }
 
 pub fn Game.is_quietest(self) -> Bool { @stirs() == @chapter.fewest_stirs }
 
+pub type Stars = Int where 0 <= it <= 2
+
+// Returns what the night earns as it stands.
+pub fn Game.stars(self) -> Stars {
+  if @outcome() is not :at_peace { 0 } else if @is_quietest() { 2 } else { 1 }
+}
+
 // Once the chapter has ended, either way, nobody is listening.
 pub fn Game.say(edit self, command: Command) {
   claim if (old self).outcome() is :dreaming {

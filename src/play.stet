@@ -1,13 +1,14 @@
 // A game, and the command that the player is typing for it.
 import unicode
 import ./draft { Draft }
-import ./game { Game }
+import ./game { Game, Stars }
 import ./hints
 import ./lines { Parsed, Problem }
 import ./night { Chapter }
 
 pub type Play {
   pub readonly game: Game,
+  pub readonly best_stars: Stars = 0,
   pub readonly draft: Draft = Draft(),
   // A line for the player, which lasts until the next key.
   pub readonly notice: Text = "",
@@ -47,6 +48,7 @@ pub fn Play.say(edit self) {
   match @parsed() {
     :command(command) => {
       @game.say(command)
+      @best_stars = max(@best_stars, @game.stars())
       @clear_line()
     }
     :refused(_, problem) => @notice = explain(problem)

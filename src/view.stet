@@ -3,7 +3,7 @@ import extra/term_ui as ui
 import extra/tui { Run, Style }
 import ./app { App }
 import ./dream_view { Side }
-import ./game { Game }
+import ./play { Play }
 import ./play_view
 
 // On a larger terminal, the game stays this size, in the middle.
@@ -41,7 +41,7 @@ fn show_contents(edit app: App) {
       ui.text(introduction)
       ui.text(warning)
       app.selected =
-        ui.list("chapters", app.plays.size, app.selected, at => show_entry(app.plays[at].game))
+        ui.list("chapters", app.plays.size, app.selected, at => show_entry(app.plays[at]))
     })
 
     ui.spacer()
@@ -57,18 +57,19 @@ fn show_title() {
   ui.styled_text([first, second], align: :center)
 }
 
-fn show_entry(game: Game) {
+fn show_entry(play: Play) {
   ui.row(padding: (1, 0), () => {
-    ui.label(game.chapter.hour, width: :fixed(16))
-    ui.label(game.chapter.title, Style { bold: true }, width: :fill)
-    ui.label(progress(game))
+    ui.label(play.game.chapter.hour, width: :fixed(16))
+    ui.label(play.game.chapter.title, Style { bold: true }, width: :fill)
+    ui.label(progress(play))
   })
 }
 
-fn progress(game: Game) -> Str {
-  match game.outcome() {
-    :dreaming => if game.now.heard is none { "" } else { "dreaming" }
-    :woken => "awake"
-    :at_peace => if game.is_quietest() { "★★ perfect peace" } else { "★ at peace" }
+fn progress(play: Play) -> Str {
+  match play.best_stars {
+    2 => "★★ perfect peace"
+    1 => "★ at peace"
+    0 if play.game.outcome() is :woken => "awake"
+    0 => if play.game.now.heard is none { "" } else { "dreaming" }
   }
 }

@@ -1,12 +1,16 @@
 import ./book
 
+fn press(edit session: ui.Session, edit app: App, keys: Str) -> Text {
+  session.send_keys(keys, uses_alt: false)
+  session.render((edit provider) => with ui.View = edit provider { show(edit app) }).text()
+}
+
 // Returns the text on the screen after these keys, in a book that has the first chapter twice.
 fn screen_after(keys: Str) -> Text {
   var again = book.chapters[0]
   again.title = "Encore"
   var app = App([book.chapters[0], again]), session = ui.Session.new((80, 24))
-  session.send_keys(keys, uses_alt: false)
-  session.render((edit provider) => with ui.View = edit provider { show(edit app) }).text()
+  press(edit session, edit app, keys)
 }
 
 const solution = "tb\rsp\rtc\rtp\rsc\rtb\r"
@@ -52,10 +56,36 @@ test "a chapter that has ended takes no more words, and only a win goes on" {
   expect screen_after("\r{solution}tb?") == screen_after("\r{solution}")
 }
 
-test "a win can be undone or started over, and its stars go with it" {
-  key = each("u", "x")
-  expect not screen_after("\r{solution}{key}\x1b").contains("★")
+test "a win can be undone or started over, and its stars stay" {
+  after = each("u", "x", "xsb\rsb\rsb\r")
+  expect not screen_after("\r{solution}{after}").contains("just like applause")
+  expect screen_after("\r{solution}{after}\x1b") == screen_after("\r{solution}\x1b")
   expect screen_after("\r{solution}xu") == screen_after("\r{solution}")
+}
+
+const one_star_win = "tc\rsb\rtb\rsp\rtp\rsc\rtb\r"
+const two_star_win = "tb\rtc\rsp\rtp\rsc\rtb\r"
+
+// Returns what follows each chapter's title in the list.
+fn results(screen: Str) -> List<Text> {
+  book.chapters.map(chapter => {
+    (_, some(rest)) = screen.cut_text(chapter.title) else panic("the list has every chapter")
+    "{rest.cut('\n').0.trim()}"
+  })
+}
+
+test "a quieter win raises a chapter's stars, and no other chapter's" {
+  var app = App(book.chapters), session = ui.Session.new((80, 24))
+  first = press(edit session, edit app, "\r{one_star_win}x\x1b")
+  expect results(first) == ["★ at peace", "", "", "", ""]
+  second = press(edit session, edit app, "\r{two_star_win}u\x1b")
+  expect results(second) == ["★★ perfect peace", "", "", "", ""]
+}
+
+test "a noisier win is rated in its own ending, and doesn't lower the list's stars" {
+  keys = "\r{two_star_win}x{one_star_win}"
+  expect screen_after(keys).contains(" ★ 2 stirs. It can be done with 1.")
+  expect screen_after("{keys}\x1b").contains("★★ perfect peace")
 }
 
 // Terminals send each of these keys in two ways.
