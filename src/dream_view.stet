@@ -1,7 +1,7 @@
 // One half of the screen, with a sleeper and their dream.
 import extra/term_ui as ui
 import extra/tui { Color, Run, Style }
-import ./dream { Dream, Fact, Reading }
+import ./dream { Dream, Fact, Reading, Scene }
 import ./game { Game }
 import ./night { Night, Readings, Sleep, Sleeper }
 import ./pictures
@@ -23,6 +23,12 @@ fn Side.dream(self, game: Game) -> read Dream {
 
 fn Side.sleeper(self, night: Night) -> read Sleeper {
   if self is :ship { night.ship } else { night.hall }
+}
+
+// Returns the scene that heard the last command.
+fn Side.scene_before(self, game: Game) -> read Scene {
+  before = game.past.last() else panic("a command has a turn before it")
+  @sleeper(before.night).scene
 }
 
 fn Side.reading(self, readings: Readings) -> read Reading {
@@ -98,11 +104,9 @@ fn show_pictures(side: Side, game: Game, is_offbeat: Bool, has_room: Bool) {
 // A fact that has just changed is bold. If the other dream changed it, it has that dream's color.
 fn show_fact(side: Side, game: Game, fact: Fact, is_chosen: Bool) {
   var style = Style {}
-  if game.now.heard is some(heard) {
-    if side.reading(heard.readings).makes().has(fact) { style = Style { bold: true } }
-    if side.other().reading(heard.readings).spills().has(fact) {
-      style = Style { bold: true, color: side.other().color }
-    }
+  if game.now.heard is some(heard) and not side.scene_before(game).facts.has(fact) {
+    style = Style { bold: true }
+    if side.other().reading(heard.readings).spills().has(fact) { style.color = side.other().color }
   }
 
   ui.row(() => {
@@ -139,8 +143,7 @@ fn show_story(side: Side, game: Game) {
 
 // The reason comes from the scene that heard the command, which a spill may have changed since.
 fn excuse(side: Side, game: Game, command: Command) -> Text {
-  before = game.past.last() else panic("a command has a turn before it")
-  scene = side.sleeper(before.night).scene
+  scene = side.scene_before(game)
   found = reasons.obstacle(side.dream(game), side.other().dream(game), scene, command)
   fact = found else return "Those words mean nothing here."
   verb = if fact.noun.is_plural { "are" } else { "is" }

@@ -167,6 +167,73 @@ test "a spill from the hall shows on the ship, and is marked for just that turn"
   expect style_of(frame_after(organ.chapter, "rs\rdk\r"), "lifting the whole ship") == Style {}
 }
 
+// Returns the style of each thing's text, on the left half and on the right.
+fn thing_styles(chapter: Chapter, keys: Str) -> [List<Style>; 2] {
+  rows = frame_after(chapter, keys).runs()
+  first = 2 + pictures.rows
+  things = rows[first..first + chapter.nouns().size]
+  column = 2 + noun_columns
+  [things.map(row => style_at(row, column)), things.map(row => style_at(row, middle + column))]
+}
+
+fn style_at(row: [Run], column: Size) -> Style {
+  row.flat_map(run => List.filled(run.text.char_count(), run.style))[column]
+}
+
+const plain = Style {}
+const bold = Style { bold: true }
+
+// The things are the wind, the swell, the pipe, the bridge and the key.
+test "dropping the wind highlights the pipe only if it was singing" {
+  from_ship = Style { bold: true, color: :cyan }
+  ship: List<Style> = [Style { bold: true, color: :yellow }, plain, plain, plain, plain]
+  expect thing_styles(organ.chapter, "rw\rdw\r") == [ship, [from_ship, plain, plain, plain, plain]]
+  expect thing_styles(organ.chapter, "rw\rsp\rdw\r")
+    == [ship, [from_ship, plain, from_ship, plain, plain]]
+}
+
+test "a spill that changes nothing is told, and highlights nothing" {
+  keys = "rw\rrs\rsp\rss\r"
+  expect thing_styles(organ.chapter, keys) == [List.filled(5, plain), List.filled(5, plain)]
+  expect halves(frame_after(organ.chapter, keys))[0].contains("≈ The concert hall spills in.")
+}
+
+test "starting over highlights nothing" {
+  expect thing_styles(organ.chapter, "rw\rx") == [List.filled(5, plain), List.filled(5, plain)]
+}
+
+test "whatever a command does, just the things that it changed are highlighted" {
+  set_time_limit(120s)
+  chapter = book.chapters[each(0..book.chapters.size)]
+  nouns = chapter.nouns()
+  nodes = model.reachable(chapter)
+  var tried = Set<([Meaning?; 2], List<List<Bool>>)>()
+  for node in nodes {
+    for command, next in node.exits {
+      (before, after) = (node.position, nodes[next].position)
+      meant = model.meanings(chapter, before, command)
+      changed = [0, 1].map(
+        side => nouns.map(noun => before[side].things[Int(noun)] != after[side].things[Int(noun)])
+      )
+      if not tried.add((meant, changed)) { continue }
+
+      for side, styles in thing_styles(chapter, keys_for(node.path + [command])) {
+        for at, noun in nouns {
+          is_spilled =
+            meant[1 - side] is some(other) and other.spills.any(fact => fact.noun == noun)
+          marked = if is_spilled {
+            Style { ..bold, color: [Color.yellow, :cyan][side] }
+          } else {
+            bold
+          }
+
+          expect styles[at] == if changed[side][at] { marked } else { plain }
+        }
+      }
+    }
+  }
+}
+
 test "a trade is told as it was read, before either dream changed" {
   [left, right] = halves(frame_after(dawn.chapter, "pl\r"))
   expect left.contains("line a tune that wants a chorus") and left.contains("She throws the rope")
