@@ -49,7 +49,16 @@ pub type Stars = Int where 0 <= it <= 2
 
 // Returns what the night earns as it stands.
 pub fn Game.stars(self) -> Stars {
+  claim result == stars_for(@chapter, @now.night)
+
   if @outcome() is not :at_peace { 0 } else if @is_quietest() { 2 } else { 1 }
+}
+
+// A win earns one star, and a second if it took the chapter's fewest stirs.
+pub spec fn stars_for(chapter: Chapter, night: Night) -> Int {
+  if chapter.outcome(night) is not :at_peace { return 0 }
+  stirs = night.ship.sleep.stirs + night.hall.sleep.stirs - 2 * chapter.sleep.stirs
+  if stirs == chapter.fewest_stirs { 2 } else { 1 }
 }
 
 // Once the chapter has ended, either way, nobody is listening.

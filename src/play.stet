@@ -1,7 +1,7 @@
 // A game, and the command that the player is typing for it.
 import unicode
 import ./draft { Draft }
-import ./game { Game, Stars }
+import ./game { Game, Stars, stars_for }
 import ./hints
 import ./lines { Parsed, Problem }
 import ./night { Chapter }
@@ -13,8 +13,21 @@ pub type Play {
   // A line for the player, which lasts until the next key.
   pub readonly notice: Text = "",
 }
+  // The best stars never fall, and rise just to those of a win that has been made.
+  claim every pub method {
+    @best_stars == max(old @best_stars, stars_for(@game.chapter, @game.now.night))
+  }
 
-pub fn Play.new(chapter: Chapter) -> Play { Play { game: Game(chapter) } }
+  // A win that undo can bring back has been counted already.
+  claim stars_for(@game.chapter, @game.now.night) <= @best_stars
+  claim every turn in @game.past { stars_for(@game.chapter, turn.night) <= @best_stars }
+
+pub fn Play.new(chapter: Chapter) -> Play {
+  claim result.best_stars == stars_for(chapter, chapter.start())
+
+  game = Game(chapter)
+  Play { best_stars: game.stars(), game }
+}
 
 pub fn Play.parsed(self) -> Parsed { lines.parse(@game.chapter, @draft.line()) }
 
