@@ -1,5 +1,5 @@
 // What a line at the prompt says, in a chapter's vocabulary.
-import ./night { Chapter }
+import ./night { Chapter, offers }
 import ./words { Command, Noun, Verb }
 
 // Why a line isn't a command. Each Text is the word at fault.
@@ -30,6 +30,12 @@ pub fn parse(chapter: Chapter, line: Str) -> Parsed {
 }
 
 fn parse_words(chapter: Chapter, typed: [Str]) -> Parsed {
+  // Words are never taken for a command that they don't spell, or refused if they spell one.
+  claim if result is :command(command) { offers(chapter, command) and spells(typed, command) }
+  claim every command: Command {
+    if offers(chapter, command) and spells(typed, command) { result is :command(_) }
+  }
+
   first = typed.first() else return :refused(none, :missing_verb)
   if first == "the" { return :refused(none, :missing_verb) }
 
@@ -47,6 +53,25 @@ fn parse_words(chapter: Chapter, typed: [Str]) -> Parsed {
   }
 
   parsed
+}
+
+spec fn spells(typed: [Str], command: Command) -> Bool {
+  match typed {
+    [pair] => pair.size == 2 and names(pair.bytes[..1], pair.bytes[1..], command)
+    [verb, noun] => names(verb, noun, command)
+    [verb, article, noun] => article == "the" and names(verb, noun, command)
+    else => false
+  }
+}
+
+spec fn names(verb: [u8], noun: [u8], command: Command) -> Bool {
+  is_whole_or_initial(verb, command.verb.name)
+    and (is_whole_or_initial(noun, command.noun.name)
+      or is_whole_or_initial(noun, command.noun.aboard))
+}
+
+spec fn is_whole_or_initial(word: [u8], whole: [u8]) -> Bool {
+  word == whole or (word.size == 1 and word.first() == whole.first())
 }
 
 fn verb_for(chapter: Chapter, word: Str) -> Verb? {

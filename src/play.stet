@@ -53,6 +53,12 @@ pub fn Play.erase(edit self) {
 
 // A line that isn't a command stays, to be corrected.
 pub fn Play.say(edit self) {
+  claim if (old self).has_prompt() and (old self).parsed() is :command(command) {
+    @game.now.heard?.command == command and @game.past == (old @game).past + [(old @game).now]
+  } else {
+    @game == old @game
+  }
+
   if not @has_prompt() {
     @draft = Draft()
     return
