@@ -30,6 +30,8 @@ fn main() {
   wait_for(terminal, edit screen, "Two Sleepers")
   terminal.add("\rtb\r".bytes)
   wait_for(terminal, edit screen, "picks up the bow")
+  terminal.add("Strike{" ".repeat(500)}the pitch\r".bytes)
+  wait_for(terminal, edit screen, "You whisper, “strike the pitch.”")
 
   // This plays the last and longest chapter by its hints.
   terminal.add("\x1b".bytes)
