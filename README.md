@@ -36,8 +36,10 @@ These hold for any chapter that could be written:
 - Starting over leads to the chapter's opening. After any mix of commands, undos and starting over, undoing the turns that are left restores both dreams, both sleepers and the history exactly.
 - A hinted command wakes nobody, and begins a win with the fewest stirs that are still possible.
 - A hint says to undo exactly when the night can't be won, and just as far as the latest turn that could.
+- A line's words are taken as a command exactly when they spell one of the chapter's, and never as one that they don't spell. Until the chapter ends, saying the line says that command, as one turn. Saying any other line leaves the game as it was.
+- A chapter's best stars are those of its best win so far, whatever is said, undone or started over. A win earns two if its stirs are the chapter's count of the fewest, and otherwise one.
 
-The proofs stop at the rules. They don't cover the keys that make a command, or the screen that shows what it did, with its "Not while…" clues. They don't say that a hint's search ends, and asking for one in a chapter with no solution would panic. A meaning that named a thing outside its scene, or changed one thing twice, would lose that change. Tests check that no supplied chapter has these faults.
+The proofs stop at the rules. They don't cover the keys that make a line, or splitting it into lower-case words. Nor do they cover the screen, with its highlights, its list of stars and its "Not while…" clues. They don't say that a hint's search ends, and asking for one in a chapter with no solution would panic. A meaning that named a thing outside its scene, or changed one thing twice, would lose that change. Tests check that no supplied chapter has these faults.
 
 ## What's only tested
 The tests have a second version of the rules, src/model.tests, which calls none of the game's functions. They compare the two in every night that can be reached in the five chapters:
@@ -45,12 +47,14 @@ The tests have a second version of the rules, src/model.tests, which calls none 
 - Each hint is on a shortest of the quietest wins, so following hints ends in peace.
 - Each chapter's count of fewest stirs is right, and just those wins get the second star.
 - Each half of the screen shows its own sleeper's meter and face, and its own things and wish.
+- A thing is highlighted exactly when the last command changed it, and in the right color. One screen is drawn for each mix of meanings and changes.
 - If a command can still be made to work, some way of doing so changes the thing that "Not while…" blames.
 
 They also check that:
 - Each supplied chapter has a solution that wakes nobody, and no change that would be lost. src/book.tests plays the solutions, so it has spoilers.
 - Every story can be reached, is told on its own half with any stir or spill, and fits on 80 by 24.
-- The keys, the colors of changed things and the wording of the clues are right, on examples.
+- Every spelling of every command says that command and does nothing else, and after an ending it changes nothing. Lines with random typos say just what they spell.
+- The other keys, the prompt and its notices, the stars in the list and the wording of the clues are right, on examples.
 
 ## The code
-src/dream.stet, night.stet and game.stet have the rules, src/reasons.stet picks the clues, and src/chapters/ has the writing. To add a chapter, list it in src/book.stet and give it a walkthrough in src/book.tests. If you change a rule, change it in src/model.tests too.
+src/dream.stet, night.stet and game.stet have the rules, src/draft.stet keeps the typed line and src/lines.stet reads it, src/reasons.stet picks the clues, and src/chapters/ has the writing. To add a chapter, list it in src/book.stet and give it a walkthrough in src/book.tests. If you change a rule, change it in src/model.tests too.
