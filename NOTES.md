@@ -1,7 +1,7 @@
 # Notes
 
 ## Open questions
-None.
+- Should a hint's "Try this. Press Enter to say it." hide the reminder? The ticket gives a suggestion its reminder, and also says that a notice hides one. Every suggestion came with those words, so both can't hold if they're a notice. They're taken as advice, which the reminder replaces.
 
 ## Rules that must always hold
 1. Both dreams read my command as they stood before I said it. Neither goes first.
@@ -13,6 +13,10 @@ None.
 7. The list shows the best stars that I have won in each chapter, never fewer and never more.
 8. A thing is highlighted exactly when the last command changed it.
 9. The game says only the command that I typed, or the suggestion that I accepted. Typing one of the chapter's commands never undoes a turn.
+10. The journal and the reminders tell me only what I have seen happen, and never forget a story that I found.
+11. After I quit and come back, every chapter plays and undoes exactly as if I had never left.
+12. Killing the program loses no turn that I saw, unless "Not saved" was showing, and never damages the save.
+13. A file that the game refuses is never changed.
 
 ## Other rules
 - A command that makes sense in neither dream changes nothing and stirs nobody.
@@ -24,11 +28,16 @@ None.
 - If several meanings of a command fit a dream, the first that's written is used.
 - "Not while…" names one thing that's in the way, though there may be others. It's taken from the meaning that comes nearest to fitting, of those that could still happen if there are any.
 - From the fourth chapter, a meaning can spill over and change the other dream. A spill doesn't count as that dream understanding, and it wins if both change the same thing.
-- Each chapter stays as it was left until the program ends.
-- Once a chapter has been won, the list shows its best stars until the program ends, in place of "dreaming" or "awake". The ending's own line rates the win that was just made.
+- Each chapter stays as it was left, for good. Only its typed line and its notice end with the program.
+- Once a chapter has been won, the list shows its best stars for good, in place of "dreaming" or "awake". The ending's own line rates the win that was just made.
 - A highlighted thing has the other dream's color if a spill set it. "Spills in" is shown even when the spill changed nothing.
 - Quitting doesn't ask first.
 - The line takes letters of any alphabet, and spaces. Digits and punctuation are ignored, and so is a space when nothing has been typed.
 - Enter does nothing on an empty line. On any other line that isn't a command, its notice is about the first word at fault.
 - A suggestion replaces the line, and doesn't count as typed. A letter typed over all of it begins a new line. Backspace erases its noun and then its verb, and in between another noun can be typed. A hint that says to undo empties the line.
-- A line that's too long hides the prompt's advice, and then shows just its end, beside any notice.
+- A line that's too long hides the prompt's advice, and then shows just its end, beside any notice or reminder.
+- While the line is a suggestion, the key help leaves out `?`, to fit on 80 columns. The key still works.
+- The journal lists the verbs and the nouns in the order that the chapter shows them.
+- A save that can be read but not written still opens, and a missing one that can't be made is a new game. "Not saved" shows from the first turn.
+- After a save fails, each command, undo and starting over tries again, and so does quitting. If that last try fails, the program says why on standard error, and exits as it would have.
+- A save that's removed or emptied during play is written again, whole. If another file takes its place, that's left alone and "Not saved" shows, unless it's an earlier copy of the same save.
