@@ -3,12 +3,14 @@ import unicode
 import ./draft { Draft }
 import ./game { Game, Stars, stars_for }
 import ./hints
+import ./journal { Journal }
 import ./lines { Parsed, Problem }
 import ./night { Chapter }
 
 pub type Play {
   pub readonly game: Game,
   pub readonly best_stars: Stars = 0,
+  pub readonly journal: Journal = Journal(),
   pub readonly draft: Draft = Draft(),
   // A line for the player, which lasts until the next key.
   pub readonly notice: Text = "",
@@ -66,6 +68,7 @@ pub fn Play.say(edit self) {
 
   match @parsed() {
     :command(command) => {
+      @journal.record(@game.chapter, @game.now.night, command)
       @game.say(command)
       @best_stars = max(@best_stars, @game.stars())
       @clear_line()

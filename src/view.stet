@@ -36,7 +36,7 @@ fn show_chapter(edit app: App) {
 fn show_contents(edit app: App) {
   ui.row(height: :fill, padding: (1, 1), () => {
     ui.spacer()
-    ui.column(width: :fixed(58), gap: 1, () => {
+    ui.column(width: :fixed(64), gap: 1, () => {
       show_title()
       ui.text(introduction)
       ui.text(warning)
@@ -62,6 +62,8 @@ fn show_entry(play: Play) {
     ui.label(play.game.chapter.hour, width: :fixed(16))
     ui.label(play.game.chapter.title, Style { bold: true }, width: :fill)
     ui.label(progress(play))
+    count = if play.journal.story_count() > 0 { play.journal.tally(play.game.chapter) } else { "" }
+    ui.label(count, align: :right, width: :fixed(10))
   })
 }
 

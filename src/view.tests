@@ -59,7 +59,11 @@ test "a chapter that has ended takes no more words, and only a win goes on" {
 test "a win can be undone or started over, and its stars stay" {
   after = each("u", "x", "xsb\rsb\rsb\r")
   expect not screen_after("\r{solution}{after}").contains("just like applause")
-  expect screen_after("\r{solution}{after}\x1b") == screen_after("\r{solution}\x1b")
+
+  // Striking the bow finds one more story.
+  count = if after.contains("sb") { "12 of 13" } else { "11 of 13" }
+  expect screen_after("\r{solution}{after}\x1b")
+    == screen_after("\r{solution}\x1b").replace("11 of 13", count)
   expect screen_after("\r{solution}xu") == screen_after("\r{solution}")
 }
 
@@ -77,9 +81,24 @@ fn results(screen: Str) -> List<Text> {
 test "a quieter win raises a chapter's stars, and no other chapter's" {
   var app = App(book.chapters), session = ui.Session.new((80, 24))
   first = press(edit session, edit app, "\r{one_star_win}x\x1b")
-  expect results(first) == ["★ at peace", "", "", "", ""]
+  expect results(first) == ["★ at peace  12 of 13", "", "", "", ""]
   second = press(edit session, edit app, "\r{two_star_win}u\x1b")
-  expect results(second) == ["★★ perfect peace", "", "", "", ""]
+  expect results(second) == ["★★ perfect peace  12 of 13", "", "", "", ""]
+}
+
+test "the list shows each count above zero, which undo and starting over don't lower" {
+  var app = App(book.chapters), session = ui.Session.new((80, 24))
+  expect results(press(edit session, edit app, "\rsc\r?\x1b")) == ["dreaming", "", "", "", ""]
+  played = press(edit session, edit app, "\rutb\rtc\r\x1b")
+  expect results(played) == ["dreaming   3 of 13", "", "", "", ""]
+  undone = press(edit session, edit app, "\r{each("uu", "x")}sp\x1b")
+  expect results(undone) == ["3 of 13", "", "", "", ""]
+}
+
+test "the longest title fits in the list beside its stars and its count" {
+  var app = App(book.chapters), session = ui.Session.new((80, 24))
+  screen = press(edit session, edit app, "\x1b[B\x1b[B\r{"?\r".repeat(11)}\x1b")
+  expect screen.contains("Catch and Release  ★★ perfect peace  18 of 22")
 }
 
 test "a noisier win is rated in its own ending, and doesn't lower the list's stars" {
