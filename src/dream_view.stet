@@ -21,7 +21,7 @@ fn Side.dream(self, game: Game) -> read Dream {
   if self is :ship { game.chapter.ship } else { game.chapter.hall }
 }
 
-fn Side.sleeper(self, night: Night) -> read Sleeper {
+pub fn Side.sleeper(self, night: Night) -> read Sleeper {
   if self is :ship { night.ship } else { night.hall }
 }
 
@@ -33,6 +33,10 @@ fn Side.scene_before(self, game: Game) -> read Scene {
 
 fn Side.reading(self, readings: Readings) -> read Reading {
   if self is :ship { readings.ship } else { readings.hall }
+}
+
+pub fn Side.is_left_out(self, readings: Readings) -> Bool {
+  @other().reading(readings).makes_sense() and not @reading(readings).makes_sense()
 }
 
 fn Side.spelling(self, noun: Noun) -> Text {
@@ -131,7 +135,7 @@ fn show_story(side: Side, game: Game) {
     :not_understood => ui.text(excuse(side, game, heard.command), prose)
   }
 
-  if other.makes_sense() and not own.makes_sense() {
+  if side.is_left_out(heard.readings) {
     what = if sleeper.sleep is :awake { "wakes" } else { "stirs" }
     ui.text("Left out, {side.sleeper_name} {what}.", Style { color: :red, bold: true })
   }

@@ -41,6 +41,19 @@ pub fn Game.outcome(self) -> Outcome {
   @chapter.outcome(@now.night)
 }
 
+// Turns are numbered from 0, and `now` is the last.
+pub fn Game.turn(self, number: Size) -> read Turn {
+  require number <= @past.size
+
+  if number < @past.size { @past[number] } else { @now }
+}
+
+// Returns the number of the turn that the route to now begins from.
+pub fn Game.latest_opening(self) -> Size {
+  if @now.heard is none { return @past.size }
+  @past.find_last_where(turn => turn.heard is none) else panic("a game begins with its opening")
+}
+
 pub fn Game.stirs(self) -> Int { @now.night.stirs() - @chapter.start().stirs() }
 
 pub fn Game.is_quietest(self) -> Bool { @stirs() == @chapter.fewest_stirs }

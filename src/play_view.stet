@@ -37,7 +37,10 @@ fn handle_keys(edit play: Play) {
   if not play.draft.is_empty() and is_backspace_pressed(help: erase) { play.erase() }
   if is_shortcut_pressed(play, 'u', help: "undo") { play.undo() }
   if is_shortcut_pressed(play, 'x', help: "start over") { play.start_over() }
-  if play.game.outcome() is not :at_peace and ui.is_pressed(:char('?'), help: "hint") {
+
+  // With a suggestion showing every key works, and there isn't room to list them all.
+  hint = if play.draft.is_empty() or play.draft.has_typing() { "hint" } else { "" }
+  if play.game.outcome() is not :at_peace and ui.is_pressed(:char('?'), help: hint) {
     play.ask_for_hint()
   }
 

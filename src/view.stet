@@ -1,8 +1,9 @@
-// The list of chapters, and the keys that lead between it and a chapter.
+// The list of chapters, and the keys that lead between it, a chapter and its journal.
 import extra/term_ui as ui
 import extra/tui { Run, Style }
 import ./app { App }
 import ./dream_view { Side }
+import ./journal_view
 import ./play { Play }
 import ./play_view
 
@@ -18,7 +19,12 @@ pub fn show(edit app: App) {
   ui.with_size((columns, rows) => {
     margins = (max(columns - max_columns, 0) / 2, max(rows - max_rows, 0) / 2)
     ui.column(height: :fill, padding: margins, () => {
-      if app.is_playing { show_chapter(edit app) } else { show_contents(edit app) }
+      match app.screen {
+        :contents => show_contents(edit app)
+        :chapter => show_chapter(edit app)
+        :journal => show_journal(edit app)
+      }
+
       ui.column(padding: (1, 0), () => ui.key_help())
     })
   })
@@ -29,8 +35,17 @@ fn show_chapter(edit app: App) {
   if is_won and ui.is_pressed(:enter, help: "go on") { app.go_on() }
   play_view.show(edit app.plays[app.selected])
 
+  if ui.is_pressed(:tab, help: "journal") { app.screen = :journal }
+
   // There's no q here, since it's also the first letter of a word.
-  if ui.is_pressed(:escape, help: "chapters") { app.is_playing = false }
+  if ui.is_pressed(:escape, help: "chapters") { app.screen = :contents }
+}
+
+fn show_journal(edit app: App) {
+  journal_view.show(app.plays[app.selected])
+  if ui.is_pressed(:tab, help: "close") or ui.is_pressed(:escape, help: "close") {
+    app.screen = :chapter
+  }
 }
 
 fn show_contents(edit app: App) {
@@ -47,7 +62,7 @@ fn show_contents(edit app: App) {
     ui.spacer()
   })
 
-  if ui.is_pressed(:enter, help: "dream") { app.is_playing = true }
+  if ui.is_pressed(:enter, help: "dream") { app.screen = :chapter }
   if ui.is_pressed(:char('q'), help: "quit") or ui.is_pressed(:char('Q')) { ui.quit() }
 }
 
