@@ -194,3 +194,35 @@ pub fn spellings(chapter: Chapter) -> List<(Text, Command)> {
 
   lines
 }
+
+// A command, and the night that heard it.
+pub data Said { before: Position, command: Command }
+
+// Returns the different stories that one dream has told for a command, in the order found.
+pub fn stories_told(chapter: Chapter, history: [Said], side: Size, command: Command) -> List<Text> {
+  var stories = List<Text>()
+  for said in history.filter(one => one.command == command) {
+    if meanings(chapter, said.before, command)[side] is some(meaning) {
+      stories.push_unique(meaning.story)
+    }
+  }
+
+  stories
+}
+
+// Returns what the prompt should say happened last time.
+pub fn reminder(chapter: Chapter, history: [Said], now: Position, command: Command) -> Text? {
+  said = try history.last_where(
+    one => one.command == command
+      and one.before[0].things == now[0].things
+      and one.before[1].things == now[1].things
+  )
+  after = position_after(chapter, said.before, command)
+  if after[0].stirs > said.before[0].stirs { return "Mara stirred." }
+  if after[1].stirs > said.before[1].stirs { return "Ivo stirred." }
+  if meanings(chapter, said.before, command)[0] is none {
+    "nothing happened."
+  } else {
+    "both obeyed."
+  }
+}

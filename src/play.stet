@@ -3,7 +3,7 @@ import unicode
 import ./draft { Draft }
 import ./game { Game, Stars, stars_for }
 import ./hints
-import ./journal { Journal }
+import ./journal { Effect, Journal }
 import ./lines { Parsed, Problem }
 import ./night { Chapter }
 
@@ -32,6 +32,11 @@ pub fn Play.new(chapter: Chapter) -> Play {
 }
 
 pub fn Play.parsed(self) -> Parsed { lines.parse(@game.chapter, @draft.line()) }
+
+pub fn Play.reminder(self) -> Effect? {
+  :command(command) = @parsed() else return none
+  @journal.last_time(@game.now.night, command)
+}
 
 // After an ending the line is still kept, but it's neither shown nor said.
 pub fn Play.has_prompt(self) -> Bool { @game.outcome() is :dreaming }
@@ -105,8 +110,12 @@ pub fn Play.start_over(edit self) {
 // A hint fills in the command, and leaves it to the player to say it.
 pub fn Play.ask_for_hint(edit self) {
   match hints.advise(@game) {
-    :say(command) =>
-      (@draft, @notice) = (Draft.suggesting(command), "Try this. Press Enter to say it.")
+    :say(command) => {
+      @draft = Draft.suggesting(command)
+
+      // These words would hide the suggestion's reminder.
+      @notice = if @reminder() is none { "Try this. Press Enter to say it." } else { "" }
+    }
     :undo(turns) => (@draft, @notice) =
       (Draft(), "There's no peace this way. Undo {turns.with_noun("turn", "turns")}.")
     :finished => {}

@@ -4,6 +4,7 @@ import extra/term_ui as ui
 import extra/tui { Run, Style }
 import ./dream_view { Side }
 import ./game { Game }
+import ./journal { Effect }
 import ./lines { Parsed }
 import ./play { Play }
 
@@ -101,23 +102,32 @@ fn show_word(word: Str, is_offered: Bool, is_chosen: Bool) {
 
 const prompt_gap = 3
 
-// A long line pushes the advice out, but leaves room for a notice.
+// A long line pushes the advice out, but leaves room for a notice or a reminder.
 fn show_prompt(play: Play, parsed: Parsed) {
-  reserved = if play.notice.is_empty() {
-    0
-  } else {
-    prompt_gap + unicode.display_width(play.notice)
-  }
+  reminder = if play.reminder() is some(effect) { "Last time: {describe(effect)}." } else { "" }
+  beside = if play.notice.is_empty() { reminder } else { play.notice }
+  reserved = if beside.is_empty() { 0 } else { prompt_gap + unicode.display_width(beside) }
 
   ui.with_size(height: :fixed(1), (columns, _) => ui.row(gap: prompt_gap, () => {
     line = "> {unicode.truncate_start(shown_line(play, parsed), columns - "> ".size - reserved)}"
     ui.label(line, Style { bold: true })
     if not play.notice.is_empty() {
       show_notice(play)
+    } else if not reminder.is_empty() {
+      ui.label(reminder)
     } else if unicode.display_width(line) + prompt_gap + advice(parsed).size <= columns {
       ui.label(advice(parsed), muted)
     }
   }))
+}
+
+fn describe(effect: Effect) -> Text {
+  match effect {
+    :both_obeyed => "both obeyed"
+    :nothing => "nothing happened"
+    :ship_left_out => "{Side.ship.sleeper_name} stirred"
+    :hall_left_out => "{Side.hall.sleeper_name} stirred"
+  }
 }
 
 // A command that isn't spelled out is followed by what Enter would say.

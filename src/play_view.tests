@@ -261,6 +261,74 @@ test "? fills in a command, or says how far to undo" {
   expect screen_after("sb\rsb\rsb\r?").contains("Undo 2 turns.")
 }
 
+test "a reminder needs every thing in both dreams to be as it was" {
+  expect prompt_after("sb\rusb", fog.chapter) == "> sb → sound the bar   Last time: Mara stirred."
+  changed = "sb\rusb\x7f\x7ftl\rsb"
+  expect prompt_after(changed, fog.chapter) == "> sb → sound the bar   Press Enter to say it."
+  expect prompt_after("{changed}\rusound the bar", fog.chapter)
+    == "> sound the bar   Last time: both obeyed."
+
+  // In each of these, just one dream has changed.
+  expect not prompt_after("sb\rsb", fog.chapter).contains("Last time")
+  expect not prompt_after("sc\rtc\rsc").contains("Last time")
+}
+
+test "a reminder ignores the meters, and counts waking as stirring" {
+  expect prompt_after("sc\rsb\rsc") == "> sc → strike the chord   Last time: nothing happened."
+  expect prompt_after("sc\rsb\rsb") == "> sb → strike the bow   Last time: Ivo stirred."
+  expect prompt_after("sb\rsb\rtc\rxtc") == "> tc → take the chord   Last time: Ivo stirred."
+}
+
+test "a suggestion has its reminder, and a line that was refused has its notice" {
+  expect prompt_after("?") == "> take the bow   Try this. Press Enter to say it."
+  expect prompt_after("tb\ru?") == "> take the bow   Last time: both obeyed."
+  expect prompt_after("tb\rut b z\r") == "> t b z   “z” can't follow the noun."
+}
+
+test "a reminder stays in sight beside a long line" {
+  prompt = prompt_after("sc\rstrike{" ".repeat(each(1..100))}chord")
+  expect prompt.ends_with(" chord → strike the chord   Last time: nothing happened.")
+}
+
+type Step = say(u8) | follow_hint | undo | start_over
+type Steps = List<Step> where it.size <= 30
+
+test "after any play, the reminders and the stories are the model's" (number: u8, steps: Steps) {
+  set_time_limit(120s)
+  chapter = book.chapters[number % book.chapters.size]
+  commands = chapter.commands()
+  var play = Play(chapter), session = ui.Session.new((80, 23)), history = List<model.Said>()
+  for step in steps {
+    (before, turns) = (model.position_of(play.game.now.night), play.game.past.size)
+    session.send_keys(match step {
+      :say(choice) => "{commands[choice % commands.size]}\r"
+      :follow_hint => "?\r"
+      :undo => "u"
+      :start_over => "x"
+    })
+
+    _ = render(edit session, edit play)
+    if play.game.past.size > turns and play.game.now.heard is some(heard) {
+      history.push(model.Said { before, command: heard.command })
+    }
+  }
+
+  play.undo()
+  while not play.has_prompt() { play.undo() }
+  now = model.position_of(play.game.now.night)
+  for command in commands {
+    session.send_keys("\x7f\x7f{command.verb.name[..1]}{command.noun.name[..1]}")
+    reminder =
+      render(edit session, edit play).cut_text("Last time: ").1.map(rest => "{rest.trim()}")
+    expect reminder == model.reminder(chapter, history, now, command)
+    expect play.journal.tried.has(command) == history.any(said => said.command == command)
+    for side, stories in [play.journal.ship, play.journal.hall] {
+      told = stories.filter(story => story.command == command).map(story => story.text)
+      expect told == model.stories_told(chapter, history, side, command)
+    }
+  }
+}
+
 test "the pictures move as time passes, and the game doesn't" {
   var play = Play(book.chapters[0]), session = ui.Session.new((80, 23))
   first = render(edit session, edit play)
