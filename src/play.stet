@@ -1,7 +1,7 @@
 // A game, and the command that the player is typing for it.
 import unicode
 import ./draft { Draft }
-import ./game { Game, Stars, stars_for }
+import ./game { Game, Move, Stars, stars_for }
 import ./hints
 import ./journal { Effect, Journal }
 import ./lines { Parsed, Problem }
@@ -14,6 +14,8 @@ pub type Play {
   pub readonly draft: Draft = Draft(),
   // A line for the player, which lasts until the next key.
   pub readonly notice: Text = "",
+  // The moves that haven't been taken for saving yet.
+  new_moves: List<Move> = [],
 }
   // The best stars never fall, and rise just to those of a win that has been made.
   claim every pub method {
@@ -72,12 +74,7 @@ pub fn Play.say(edit self) {
   }
 
   match @parsed() {
-    :command(command) => {
-      @journal.record(@game.chapter, @game.now.night, command)
-      @game.say(command)
-      @best_stars = max(@best_stars, @game.stars())
-      @clear_line()
-    }
+    :command(command) => @make(:say(command))
     :refused(_, problem) => @notice = explain(problem)
   }
 }
@@ -97,15 +94,9 @@ const quoted_columns = 24
 
 fn quoted(word: Str) -> Text { "“{unicode.truncate(word, quoted_columns)}”" }
 
-pub fn Play.undo(edit self) {
-  @game.undo()
-  @clear_line()
-}
+pub fn Play.undo(edit self) { @make(:undo) }
 
-pub fn Play.start_over(edit self) {
-  @game.start_over()
-  @clear_line()
-}
+pub fn Play.start_over(edit self) { @make(:start_over) }
 
 // A hint fills in the command, and leaves it to the player to say it.
 pub fn Play.ask_for_hint(edit self) {
@@ -122,7 +113,24 @@ pub fn Play.ask_for_hint(edit self) {
   }
 }
 
-fn Play.clear_line(edit self) {
+fn Play.make(edit self, move: Move) {
+  @apply(move)
+  @new_moves.push(move)
   @draft = Draft()
   @notice.clear()
 }
+
+// All that outlasts the program changes just here, so a save needs only the moves.
+pub fn Play.apply(edit self, move: Move) {
+  match move {
+    :say(command) => if @has_prompt() {
+      @journal.record(@game.chapter, @game.now.night, command)
+      @game.say(command)
+      @best_stars = max(@best_stars, @game.stars())
+    }
+    :start_over => @game.start_over()
+    :undo => @game.undo()
+  }
+}
+
+pub fn Play.take_new_moves(edit self) -> List<Move> { replace(edit @new_moves, []) }

@@ -1,3 +1,4 @@
+import ./app { Entry }
 import ./book
 
 fn press(edit session: ui.Session, edit app: App, keys: Str) -> Text {
@@ -105,6 +106,52 @@ test "a noisier win is rated in its own ending, and doesn't lower the list's sta
   keys = "\r{two_star_win}x{one_star_win}"
   expect screen_after(keys).contains(" ★ 2 stirs. It can be done with 1.")
   expect screen_after("{keys}\x1b").contains("★★ perfect peace")
+}
+
+// Returns the app after these keys, and the one that its moves bring back.
+fn left_and_resumed(keys: Str) -> (App, App) {
+  var app = App(book.chapters), session = ui.Session.new((80, 24)), entries = List<Entry>()
+  session.send_keys(keys, uses_alt: false)
+  _ = session.render((edit provider) => with ui.View = edit provider {
+    show(edit app)
+    entries.append(app.take_new_entries())
+  })
+
+  (app, App.resume(book.chapters, entries))
+}
+
+test "coming back selects the chapter of the last command, and not of a later undo" {
+  (_, resumed) = left_and_resumed("\x1b[F\rpg\r\x1b\x1b[A\rrw\rtake\x1b\x1b[F\r{each("u", "x")}")
+  expect resumed.screen == :contents and resumed.selected == 3
+  expect resumed.plays[3].draft.is_empty()
+}
+
+type Choices = List<u8> where it.size <= 40
+
+test "after any keys, the moves bring back every chapter's game, stars and journal" (
+  choices: Choices,
+) {
+  set_time_limit(120s)
+  keys: List<Text> = [
+    "\r",
+    solution,
+    "tb\r",
+    "sb\r",
+    "tl\r",
+    "?\r",
+    "s",
+    "u",
+    "x",
+    "\t",
+    "\x1b\x1b[B\r",
+    "\x1b\x1b[H\r",
+  ]
+  (left, resumed) = left_and_resumed(choices.map(choice => keys[choice % keys.size]).join(""))
+  for at, play in left.plays {
+    back = resumed.plays[at]
+    expect back.game == play.game and back.journal == play.journal
+    expect back.best_stars == play.best_stars
+  }
 }
 
 // Terminals send each of these keys in two ways.
