@@ -1,0 +1,85 @@
+// The text of a save, which lists every move that was ever made:
+//
+//     Two Sleepers, One Dream: save format 1
+//     - Tuning Up: take the bow
+//     - Tuning Up: undo
+//     .
+//
+// The full stop shows that nothing has been cut off. It stands where the next dash will go, so new
+// lines can be written after it, and then all made to count by changing that one byte.
+import ./app { Entry }
+import ./game { Move }
+import ./night { Chapter }
+
+const heading = "Two Sleepers, One Dream: save format 1\n"
+
+pub const no_moves: Text = "{heading}."
+
+pub type Refusal = not_a_save | cut_short | unknown_chapter(Text) | unknown_command(Text)
+
+pub Refusal is Shown {
+  fn text(self) -> LogLine {
+    match self {
+      :not_a_save => "it isn't a save"
+      :cut_short => "it's cut short"
+      :unknown_chapter(title) => "it has a chapter that the game lacks, {title}"
+      :unknown_command(line) => "it has a command that the game lacks, {line}"
+    }
+  }
+}
+
+// `save` has to be whole, with nothing after its full stop.
+pub fn add(edit save: List<u8>, title: Str, move: Move) {
+  _ = save.pop()
+  save.extend("- {title}: {words_for(move)}\n.")
+}
+
+fn words_for(move: Move) -> Text {
+  match move {
+    :say(command) => "{command.verb.name} the {command.noun.name}"
+    :start_over => "start over"
+    :undo => "undo"
+  }
+}
+
+// Returns a file's save as far as its full stop.
+pub fn finished_part(file: [u8]) -> [u8] {
+  if file.is_empty() { return no_moves.bytes }
+  if heading.bytes.starts_with(file) { fail Refusal.cut_short }
+  if not file.starts_with(heading) { fail Refusal.not_a_save }
+  stop = file.find_bytes("\n.") else fail Refusal.cut_short
+
+  // A write that wasn't finished begins with the space after a dash, or a zero after a power cut.
+  if file.get(stop + 2) is some(next) and next is not ' ' | 0 { fail Refusal.not_a_save }
+  file[..stop + 2]
+}
+
+pub fn entries(chapters: [Chapter], file: [u8]) -> List<Entry> {
+  text = finished_part(file).utf8() else fail Refusal.not_a_save
+  lines = text.lines()
+  known = every_line(chapters)
+  lines[1..lines.size - 1].map(line => {
+    words = line.strip_prefix("- ") else fail Refusal.not_a_save
+    known.get(words) else fail fault_in(chapters, words)
+  })
+}
+
+fn every_line(chapters: [Chapter]) -> Map<Text, Entry> {
+  var known = Map<Text, Entry>()
+  for at, chapter in chapters {
+    for move in chapter.commands().map(command => Move.say(command)) + [Move.start_over, :undo] {
+      known["{chapter.title}: {words_for(move)}"] = Entry { chapter: at, move }
+    }
+  }
+
+  known
+}
+
+fn fault_in(chapters: [Chapter], line: Str) -> Refusal {
+  (title, some(_)) = line.cut_last(':') else return :not_a_save
+  if chapters.any(chapter => chapter.title == title) {
+    :unknown_command(line)
+  } else {
+    :unknown_chapter(title)
+  }
+}

@@ -1,0 +1,81 @@
+import ./book
+import ./words { Command }
+
+// Players have saves like this one, so it has to go on opening.
+const sample = """
+  Two Sleepers, One Dream: save format 1
+  - Tuning Up: take the chord
+  - Clearing the Bar: sound the bar
+  - Catch and Release: undo
+  - The Home Key: raise the key
+  - One Dream: start over
+  .
+  """
+
+const sample_entries: List<Entry> = [
+  Entry { chapter: 0, move: :say(Command(:take, :chord)) },
+  Entry { chapter: 1, move: :say(Command(:sound, :bar)) },
+  Entry { chapter: 2, move: :undo },
+  Entry { chapter: 3, move: :say(Command(:raise, :key)) },
+  Entry { chapter: 4, move: :start_over },
+]
+
+test "a save of the first format opens, and an empty file has no moves" {
+  expect entries(book.chapters, sample) == sample_entries
+  expect entries(book.chapters, each("", no_moves)).is_empty()
+}
+
+test "every move of every chapter reads back" {
+  var save = copy no_moves.bytes, written = List<Entry>()
+  for at, chapter in book.chapters {
+    for move in chapter.commands().map(command => Move.say(command)) + [Move.undo, :start_over] {
+      add(edit save, chapter.title, move)
+      written.push(Entry { chapter: at, move })
+    }
+  }
+
+  expect entries(book.chapters, save) == written
+}
+
+test "a save that's cut anywhere is refused" {
+  expect entries(book.chapters, sample[..each(1..sample.size)]) fails :cut_short
+}
+
+test "a write that wasn't finished doesn't count" {
+  unfinished = each(" Tuning Up: undo\n- One Dream: undo\n.", "\0\0\0\0undo\n.")
+  expect entries(book.chapters, "{sample}{unfinished[..each(0..=unfinished.size)]}")
+    == sample_entries
+}
+
+test "a chapter or a command that the game lacks is named" {
+  expect entries(book.chapters, sample.replace("Tuning Up", "Encore")) fails :unknown_chapter(
+    "Encore"
+  )
+  expect entries(
+    book.chapters,
+    sample.replace("take the chord", "sound the bar"),
+  ) fails :unknown_command("Tuning Up: sound the bar")
+}
+
+test "anything else isn't a save" {
+  file = each(
+    sample.replace("format 1", "format 2"),
+    sample.replace("- One", "One"),
+    sample.replace(": undo", ""),
+    "{sample}\n- Tuning Up: undo\n",
+    "{sample}{sample}",
+    "hello",
+    "\n",
+  )
+  expect entries(book.chapters, file) fails :not_a_save
+}
+
+test "a save with one byte changed is refused, or has only moves that were made" (
+  at: u16,
+  byte: u8,
+) {
+  var file = copy sample.bytes
+  file[at % sample.size] = byte
+  found = entries(book.chapters, file) catch _ { return }
+  expect found == sample_entries[..found.size]
+}
