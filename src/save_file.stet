@@ -1,0 +1,83 @@
+// The file that keeps the save, which is locked for as long as the program runs.
+//
+// It's added to in place. `io.save` would put a new file there each turn, and so lose the lock.
+import io
+import ./app { Entry }
+import ./game { Move }
+import ./night { Chapter }
+import ./save_format
+
+pub type SaveFile {
+  path: Path,
+  // This is none until there's a file to lock.
+  locked: io.File?,
+  // All that the file should hold, even while it can't be written.
+  text: List<u8>,
+}
+
+// Fails with `busy` if another copy has the file. A missing one is made empty, to be locked.
+pub fn open(path: Path, chapters: [Chapter]) -> (SaveFile, List<Entry>) {
+  locked = open_or_make(path)
+  var contents = List<u8>()
+  if locked is some(file) {
+    file.lock(wait: 0s)
+    contents = file.read_all()
+  }
+
+  entries = save_format.entries(chapters, contents)
+  (SaveFile { path, locked, text: save_format.finished_part(contents) }, entries)
+}
+
+// The game can be played without writing, so that failure is left for the first turn to report.
+fn open_or_make(path: Path) -> io.File? {
+  if io.stat(path) is some(found) and found.kind is not :file { fail io.error(path, :not_file) }
+  io.open_to_write(path) catch _ {
+    // Unlike `io.open`, this can lock a file that may only be read.
+    match Disk.open(:path(path), :manage, :default) {
+      :ok(handle) => io.File.of(handle, path.display())
+      :failed(:missing) => return none
+      :failed(reason) => fail io.error(path, reason)
+    }
+  }
+}
+
+pub fn SaveFile.add(edit self, title: Str, move: Move) { save_format.add(edit @text, title, move) }
+
+// Writes whatever the file lacks. It's opened and read afresh, since it may have been removed,
+// replaced or protected, or an earlier write may have stopped partway.
+pub fn SaveFile.write(edit self) {
+  file = io.open_to_write(@path, create: not io.exists(@path))
+  if @locked is some(held) and held.stat().is_same_file(file.stat()) {
+    return catch_up(file, @text)
+  }
+
+  file.lock(wait: 0s)
+  catch_up(file, @text)
+  @locked = file
+}
+
+fn catch_up(file: io.File, text: [u8]) {
+  contents = file.read_all()
+  end = save_format.finished_part(contents).size
+  if contents.is_empty() {
+    begin(file)
+  } else if not text.starts_with(contents[..end - 1]) {
+    fail file.error(:changed)
+  }
+
+  // Until the last write replaces its full stop, the file still holds the save that it did.
+  file.resize(end)
+  file.write_at(end, text[end..])
+  file.sync()
+  file.write_at(end - 1, text[end - 1..end])
+}
+
+// Part of a heading would be refused as cut short, so a failure empties the file again.
+fn begin(file: io.File) {
+  file.write_at(0, save_format.no_moves) catch e {
+    file.resize(0)
+    fail e
+  }
+
+  file.sync()
+}
