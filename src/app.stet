@@ -5,7 +5,12 @@ import ./play { Play }
 
 pub type Screen = contents | chapter | journal
 
-pub data App { plays: List<Play>, selected: Size = 0, screen: Screen = :contents }
+pub data App {
+  plays: List<Play>,
+  selected: Size = 0,
+  screen: Screen = :contents,
+  is_saved: Bool = true,
+}
 
 pub fn App.new(chapters: [Chapter]) -> App { App { plays: chapters.map(chapter => Play(chapter)) } }
 

@@ -5,16 +5,18 @@ import ./dream_view { Side }
 import ./game { Turn }
 import ./journal { Journal }
 import ./play { Play }
+import ./play_view
 import ./words { Command }
 
 const heading = Style { bold: true, underline: true }
 const muted = Style { dim: true }
 
-pub fn show(play: Play) {
+pub fn show(play: Play, is_saved: Bool) {
   chapter = play.game.chapter
   ui.row(gap: 1, padding: (1, 0), () => {
     ui.label(chapter.title, Style { bold: true })
     ui.label("· dream journal", muted)
+    if not is_saved { play_view.show_not_saved() }
     ui.spacer()
     ui.label("{play.journal.tally(chapter)} stories")
   })

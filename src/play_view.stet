@@ -13,12 +13,12 @@ const muted = Style { dim: true }
 // How often the pictures move.
 const beat = 1200ms
 
-pub fn show(edit play: Play) {
+pub fn show(edit play: Play, is_saved: Bool = true) {
   _ = ui.every("beat", beat)
   is_offbeat = ui.elapsed().ms() / beat.ms() % 2 == 1
 
   chosen = if play.has_prompt() { play.parsed().noun() } else { none }
-  show_heading(play.game)
+  show_heading(play.game, is_saved)
   ui.row(
     height: :fill,
     () => for side in Side.all { dream_view.show(side, play.game, chosen, is_offbeat) },
@@ -63,13 +63,18 @@ fn is_backspace_pressed(help: Str) -> Bool {
   ui.is_pressed(:backspace, help: help) or ui.is_pressed(:char('h'), mods: :ctrl)
 }
 
-fn show_heading(game: Game) {
+fn show_heading(game: Game, is_saved: Bool) {
   ui.row(gap: 1, padding: (1, 0), () => {
     ui.label(game.chapter.title, Style { bold: true })
     ui.label("· {game.chapter.hour}", muted)
+    if not is_saved { show_not_saved() }
     ui.spacer()
     if game.now.heard is some(heard) { ui.label("You whisper, “{heard.command}.”") }
   })
+}
+
+pub fn show_not_saved() {
+  ui.label(" Not saved ", Style { color: :red, bold: true, reverse: true })
 }
 
 fn show_words(play: Play) {

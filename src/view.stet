@@ -33,7 +33,7 @@ pub fn show(edit app: App) {
 fn show_chapter(edit app: App) {
   is_won = app.plays[app.selected].game.outcome() is :at_peace
   if is_won and ui.is_pressed(:enter, help: "go on") { app.go_on() }
-  play_view.show(edit app.plays[app.selected])
+  play_view.show(edit app.plays[app.selected], app.is_saved)
 
   if ui.is_pressed(:tab, help: "journal") { app.screen = :journal }
 
@@ -42,7 +42,7 @@ fn show_chapter(edit app: App) {
 }
 
 fn show_journal(edit app: App) {
-  journal_view.show(app.plays[app.selected])
+  journal_view.show(app.plays[app.selected], app.is_saved)
   if ui.is_pressed(:tab, help: "close") or ui.is_pressed(:escape, help: "close") {
     app.screen = :chapter
   }
@@ -62,6 +62,7 @@ fn show_contents(edit app: App) {
     ui.spacer()
   })
 
+  if not app.is_saved { ui.overlay(:top_right, () => play_view.show_not_saved()) }
   if ui.is_pressed(:enter, help: "dream") { app.screen = :chapter }
   if ui.is_pressed(:char('q'), help: "quit") or ui.is_pressed(:char('Q')) { ui.quit() }
 }

@@ -108,6 +108,15 @@ test "a noisier win is rated in its own ending, and doesn't lower the list's sta
   expect screen_after("{keys}\x1b").contains("★★ perfect peace")
 }
 
+test "every screen can say Not saved, and that hides nothing" {
+  var app = App(book.chapters), session = ui.Session.new((80, 24))
+  keys = each("", "\x1b[B\x1b[B\rcs\r?", "\rtb\r\t", "\r{solution}", "\rsb\rsb\rsb\r")
+  saved = press(edit session, edit app, keys)
+  app.is_saved = false
+  (before, after) = press(edit session, edit app, "").cut_text("Not saved")
+  expect after is some(rest) and "{before}{rest}".words().list() == saved.words().list()
+}
+
 // Returns the app after these keys, and the one that its moves bring back.
 fn left_and_resumed(keys: Str) -> (App, App) {
   var app = App(book.chapters), session = ui.Session.new((80, 24)), entries = List<Entry>()
