@@ -1,0 +1,157 @@
+// These tests run several copies of the real main on one simulated machine.
+import extra/tui
+import server/scenarios {
+  HostProcess, becomes_true, main_host, read_file, run_command, set_disk_fault, start_command,
+  write_file,
+}
+import ./main
+
+const home = "HOME=/home/ann"
+
+fn screen_of(game: HostProcess) -> tui.Frame {
+  var pane = tui.Pane.new(80, 24, 0)
+  _ = pane.push(game.terminal_output().bytes)
+  pane.frame(0)
+}
+
+// Types the keys, and returns the screen once they've been handled.
+fn press(game: HostProcess, keys: Str) -> Text {
+  game.type_text(keys)
+  scenarios.wait(100ms)
+  screen_of(game).text()
+}
+
+fn start_game(arguments: Str = "--save night") -> HostProcess {
+  game = start_command(arguments, has_terminal: true)
+  expect becomes_true(1s, () => screen_of(game).text().contains("Two Sleepers"))
+  game
+}
+
+fn kill(game: HostProcess) {
+  game.signal(:kill)
+  _ = game.wait_for_exit(1s)
+}
+
+fn quit_from_chapter(game: HostProcess) {
+  game.type_text("\x1bq")
+  expect game.wait_for_exit(1s) == 0
+}
+
+test "after a kill, the stars, the count and the whole history come back" with scenarios {
+  scenarios.run(main.main, autostart: false, () => {
+    first = start_game()
+    _ = press(first, "\rtb\rtc\rsp\rtp\rsc\rtb\rxtc\rsb\r")
+    kill(first)
+
+    game = start_game()
+    expect press(game, "").contains("★★ perfect peace  12 of 13")
+    chapter = press(game, "\r")
+    expect chapter.contains("“strike the bow.”") and chapter.contains("●●○")
+    route = press(game, "\t")
+    expect route.contains("2. strike the bow") and not route.contains("3. ")
+    expect press(game, "\tuuu").contains("just like applause")
+    expect press(game, "\t").contains("6. take the bow")
+    expect press(game, "\tuuuuu").contains("“take the bow.”")
+    expect press(game, "u").contains("Mara is alone on a small ship.")
+  })
+}
+
+test "the next run is as the last was left, unless it has another save" with scenarios {
+  (setting, place) = each(
+    (home, "/home/ann/.local/state/two-sleepers/save"),
+    ("XDG_STATE_HOME=", "/home/ann/.local/state/two-sleepers/save"),
+    ("XDG_STATE_HOME=/state", "/state/two-sleepers/save"),
+  )
+  scenarios.run(main.main, autostart: false, settings: [home, setting], () => {
+    first = start_game("")
+    expect press(first, "\x1b[F\x1b[A\rrw\rsp\rdw\r").contains("spills in")
+    left = screen_of(first).runs()
+    _ = press(first, "take")
+    quit_from_chapter(first)
+    expect read_file(place) is not none
+
+    game = start_game("")
+    expect press(game, "").contains("dreaming   5 of 19")
+    _ = press(game, "\r")
+    expect screen_of(game).runs() == left
+    expect press(game, "udw").contains("Last time: both obeyed.")
+
+    other = start_game("--save other")
+    expect not press(other, "").contains("5 of 19")
+    expect press(other, "\r").contains("Tuning Up ·")
+  })
+}
+
+const short_save = "Two Sleepers, One Dream: save format 1\n- Tuning Up: take the bow\n."
+
+test "a file that's refused is named, with the reason, and left as it was" with scenarios {
+  (contents, reason): (Text, Str) = each(
+    ("hello", "it isn't a save"),
+    ("{short_save[..short_save.size / 2]}", "it's cut short"),
+    (short_save.replace("Tuning Up", "Encore"), "it has a chapter that the game lacks, Encore"),
+    (
+      short_save.replace("take", "eat"),
+      `it has a command that the game lacks, "Tuning Up: eat the bow"`,
+    ),
+  )
+  scenarios.run(main.main, autostart: false, () => {
+    write_file("night", contents)
+    refused = run_command("--save night")
+    expect refused.exit_code == 1 and refused.stderr == "two-sleepers: night: {reason}\n"
+    expect read_file("night") == contents
+  })
+}
+
+test "a file that can't be read is refused, and so is a folder" with scenarios {
+  scenarios.run(main.main, autostart: false, () => {
+    write_file("saves/night", short_save)
+    main_host().edit_disk(disk => disk.denied = ["saves/night"])
+    name = each("saves", "saves/night")
+    refused = run_command("--save {name}")
+    expect refused.exit_code == 1 and refused.stderr.contains(name)
+    expect read_file("saves/night") == short_save
+  })
+}
+
+test "a second copy is refused until the first has been killed" with scenarios {
+  scenarios.run(main.main, autostart: false, () => {
+    first = start_game()
+    _ = press(first, "\rtb\r")
+    second = run_command("--save night")
+    expect second.exit_code == 1 and second.stderr.contains("night: it's in use by another copy")
+    expect read_file("night") == short_save
+    expect press(first, "tc\r").contains("“take the chord.”")
+
+    kill(first)
+    expect press(start_game(), "\r").contains("“take the chord.”")
+  })
+}
+
+test "Not saved shows until a later save works, which has all that was missed" with scenarios {
+  scenarios.run(main.main, autostart: false, () => {
+    game = start_game()
+    _ = press(game, "\rtb\r")
+    main_host().edit_disk(disk => disk.denied = ["night"])
+    failed = press(game, "tc\r")
+    expect failed.contains("“take the chord.”") and failed.contains("Not saved")
+
+    main_host().edit_disk(disk => disk.denied = [])
+    expect not press(game, "sp\r").contains("Not saved")
+    kill(game)
+    expect press(start_game(), "\r\t").contains("3. strike the pitch")
+  })
+}
+
+test "quitting tries once more, and says so if that fails" with scenarios {
+  scenarios.run(main.main, autostart: false, () => {
+    game = start_game()
+    set_disk_fault(:full)
+    expect press(game, "\rtb\r").contains("Not saved")
+
+    has_room = each(false, true)
+    if has_room { set_disk_fault(:ok) }
+    quit_from_chapter(game)
+    expect read_file("night") == if has_room { short_save } else { "" }
+    expect game.terminal_output().contains("weren't saved") == not has_room
+  })
+}
