@@ -39,5 +39,7 @@
 - While the line is a suggestion, the key help leaves out `?`, to fit on 80 columns. The key still works.
 - The journal lists the verbs and the nouns in the order that the chapter shows them.
 - A save that can be read but not written still opens, and a missing one that can't be made is a new game. "Not saved" shows from the first turn.
+- The usual save's folder is made at the start. The folder of a `--save` file has to be there already.
+- A power cut does no more harm than a kill, except during a new save's very first turn, when it can leave a file that's refused.
 - After a save fails, each command, undo and starting over tries again, and so does quitting. If that last try fails, the program says why on standard error, and exits as it would have.
 - A save that's removed or emptied during play is written again, whole. If another file takes its place, that's left alone and "Not saved" shows, unless it's an earlier copy of the same save.

@@ -4,7 +4,10 @@ import server/scenarios {
   HostProcess, becomes_true, main_host, read_file, run_command, set_disk_fault, start_command,
   write_file,
 }
+import sim
+import tasks
 import ./main
+import ./save_format
 
 const home = "HOME=/home/ann"
 
@@ -47,8 +50,8 @@ test "after a kill, the stars, the count and the whole history come back" with s
     expect press(game, "").contains("★★ perfect peace  12 of 13")
     chapter = press(game, "\r")
     expect chapter.contains("“strike the bow.”") and chapter.contains("●●○")
-    route = press(game, "\t")
-    expect route.contains("2. strike the bow") and not route.contains("3. ")
+    journal = press(game, "\t")
+    expect journal.contains("2. strike the bow") and not journal.contains("3. ")
     expect press(game, "\tuuu").contains("just like applause")
     expect press(game, "\t").contains("6. take the bow")
     expect press(game, "\tuuuuu").contains("“take the bow.”")
@@ -106,9 +109,11 @@ test "a file that can't be read is refused, and so is a folder" with scenarios {
   scenarios.run(main.main, autostart: false, () => {
     write_file("saves/night", short_save)
     main_host().edit_disk(disk => disk.denied = ["saves/night"])
-    name = each("saves", "saves/night")
+    (name, reason) = each(("saves", "folder"), ("saves/night", "denied"))
     refused = run_command("--save {name}")
-    expect refused.exit_code == 1 and refused.stderr.contains(name)
+    expect refused.exit_code == 1
+      and refused.stderr.contains(name)
+      and refused.stderr.contains(reason)
     expect read_file("saves/night") == short_save
   })
 }
@@ -153,5 +158,59 @@ test "quitting tries once more, and says so if that fails" with scenarios {
     quit_from_chapter(game)
     expect read_file("night") == if has_room { short_save } else { "" }
     expect game.terminal_output().contains("weren't saved") == not has_room
+  })
+}
+
+test "of two copies that start at once, just one plays" with scenarios {
+  scenarios.run(main.main, autostart: false, () => {
+    if each(false, true) { write_file("night", short_save) }
+    codes = simulate(only: [], () => {
+      // Otherwise a copy may be paused for longer than this test waits.
+      sim.set_max_delay(50ms)
+      copies = tasks.map_index(2, _ => start_command("--save night", has_terminal: true))
+      copies.map(one => one.wait_for_exit(1s))
+    })
+
+    expect codes.count(code => code == 1) == 1 and codes.count(code => code is none) == 1
+  })
+}
+
+const route: List<Text> = ["take the bow", "take the chord", "strike the pitch"]
+
+// Says the route under faults. Returns how many turns were shown as saved, and how many came back.
+fn shown_and_kept(except: [sim.FaultKind]) -> (Int, Int) {
+  game = start_game()
+  _ = press(game, "\r")
+  var shown = 0
+  simulate(
+    except: except,
+    () => for at, command in route {
+      screen = press(game, "{command}\r")
+      if screen.contains("“{command}.”") and not screen.contains("Not saved") { shown = at + 1 }
+    },
+  )
+  kill(game)
+
+  rows = press(start_game(), "\r\t").lines()
+  kept = rows.filter(row => row.trim().bytes.first() is some('1'..='9'))
+  for at, row in kept { expect row.contains("{at + 1}. {route[at]}") }
+  (shown, kept.size)
+}
+
+test "through kills and a failing disk, the save opens with each turn that was shown"
+    with scenarios {
+  set_time_limit(120s)
+  scenarios.run(main.main, autostart: false, () => {
+    (shown, kept) = shown_and_kept(except: [:power_loss])
+    expect kept >= shown
+  })
+}
+
+test "once there's a save, the same holds through power cuts" with scenarios {
+  set_time_limit(120s)
+  scenarios.run(main.main, autostart: false, () => {
+    write_file("night", save_format.no_moves)
+    (shown, kept) = shown_and_kept(except: [])
+    expect kept >= shown
   })
 }

@@ -30,7 +30,10 @@ pub fn open(path: Path, chapters: [Chapter]) -> (SaveFile, List<Entry>) {
 
 // The game can be played without writing, so that failure is left for the first turn to report.
 fn open_or_make(path: Path) -> io.File? {
-  if io.stat(path) is some(found) and found.kind is not :file { fail io.error(path, :not_file) }
+  if io.stat(path) is some(found) and found.kind is not :file {
+    fail io.error(path, if found.kind is :folder { :is_folder } else { :not_file })
+  }
+
   io.open_to_write(path) catch _ {
     // Unlike `io.open`, this can lock a file that may only be read.
     match Disk.open(:path(path), :manage, :default) {
@@ -47,37 +50,42 @@ pub fn SaveFile.add(edit self, title: Str, move: Move) { save_format.add(edit @t
 // replaced or protected, or an earlier write may have stopped partway.
 pub fn SaveFile.write(edit self) {
   file = io.open_to_write(@path, create: not io.exists(@path))
-  if @locked is some(held) and held.stat().is_same_file(file.stat()) {
-    return catch_up(file, @text)
-  }
+  if @locked is some(held) and held.stat().is_same_file(file.stat()) { return @catch_up(file) }
 
   file.lock(wait: 0s)
-  catch_up(file, @text)
+  @catch_up(file)
   @locked = file
 }
 
-fn catch_up(file: io.File, text: [u8]) {
+fn SaveFile.catch_up(self, file: io.File) {
   contents = file.read_all()
   end = save_format.finished_part(contents).size
-  if contents.is_empty() {
-    begin(file)
-  } else if not text.starts_with(contents[..end - 1]) {
+  if not contents.is_empty() and not @text.starts_with(contents[..end - 1]) {
     fail file.error(:changed)
   }
 
-  // Until the last write replaces its full stop, the file still holds the save that it did.
-  file.resize(end)
-  file.write_at(end, text[end..])
-  file.sync()
-  file.write_at(end - 1, text[end - 1..end])
-}
+  {
+    if contents.is_empty() { write_and_sync(file, 0, save_format.no_moves) }
 
-// Part of a heading would be refused as cut short, so a failure empties the file again.
-fn begin(file: io.File) {
-  file.write_at(0, save_format.no_moves) catch e {
-    file.resize(0)
+    // Until the last write replaces its full stop, the file still holds the save that it did.
+    file.resize(end)
+    write_and_sync(file, end, @text[end..])
+    write_and_sync(file, end - 1, @text[end - 1..end])
+  } catch e {
+    // Part of a heading would be refused, and a byte whose sync failed mustn't be built on. After
+    // such a sync, only a new handle can put the file back.
+    again = io.open_to_write(@path, create: false)
+    if contents.is_empty() {
+      again.resize(0)
+    } else {
+      again.write_at(end - 1, contents[end - 1..end])
+    }
+
     fail e
   }
+}
 
+fn write_and_sync(file: io.File, at: Size, bytes: [u8]) {
+  file.write_at(at, bytes)
   file.sync()
 }
