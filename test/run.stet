@@ -1,5 +1,6 @@
 // Types into the built program, PROGRAM, on a terminal of its own, and checks what it draws.
 import exec
+import io
 import net
 import settings
 import tasks
@@ -13,18 +14,24 @@ fn wait_for(terminal: net.Conn, edit screen: tui.Pane, text: Str) {
   }
 }
 
-fn main() {
-  program = settings.program("PROGRAM") else panic("PROGRAM isn't set")
+// The save is in the script's own folder, so the player's is never touched.
+fn start() -> exec.Child {
+  program = settings.text("PROGRAM") else panic("PROGRAM isn't set")
   options = exec.Start {
     input: :terminal,
     output: :terminal,
+    error: :terminal,
     rows: 24,
     columns: 80,
     input_permit: exec.any_input(),
   }
 
-  // To pass arguments, write "{program} ARG" in place of `program`.
-  :started(child) = exec.start(program, options) else panic("it didn't start")
+  :started(child) = exec.start("{program} --save night", options) else panic("it didn't start")
+  child
+}
+
+fn play_and_quit() {
+  child = start()
   terminal = Exec.stream(child, :input) else panic("it has no terminal")
   var screen = tui.Pane.new(80, 24, 0)
   wait_for(terminal, edit screen, "Two Sleepers")
@@ -43,4 +50,42 @@ fn main() {
   // Read to the end, since it can't end while the terminal's buffer is full.
   while tasks.limit_waits(10s, () => terminal.next()) is not none {}
   if not exec.wait_for_end(child) is :exited(0) { panic("it didn't end cleanly") }
+}
+
+fn check_second_copy_is_refused() {
+  before = io.read("night")
+  child = start()
+  terminal = Exec.stream(child, :input) else panic("it has no terminal")
+  var screen = tui.Pane.new(80, 24, 0)
+  wait_for(terminal, edit screen, "night: it's in use")
+  if not exec.wait_for_end(child) is :exited(1) { panic("the second copy didn't exit with 1") }
+  if io.read("night") != before { panic("the second copy changed the save") }
+}
+
+// Types each of the keys into a new run, waits for the text that goes with them, and then kills it.
+fn play_and_kill(steps: [(Str, Str)]) {
+  child = start()
+  terminal = Exec.stream(child, :input) else panic("it has no terminal")
+  var screen = tui.Pane.new(80, 24, 0)
+  for (keys, text) in steps {
+    began = Clock.monotonic()
+    terminal.add(keys.bytes)
+    wait_for(terminal, edit screen, text)
+    if Clock.monotonic() - began > 3s { panic("it was slow to show {text}") }
+  }
+
+  check_second_copy_is_refused()
+  _ = Exec.signal(child, :kill, false)
+  _ = exec.wait_for_end(child)
+}
+
+fn main() {
+  play_and_quit()
+  play_and_kill([("", "★★ perfect peace"), ("\r", "There is only one dream now")])
+
+  long_night = "- One Dream: pass the line\n".repeat(10_000)
+  io.save("night", "Two Sleepers, One Dream: save format 1\n{long_night}.")
+  many_keys = "\r{"p\x7f".repeat(500)}pg\r"
+  play_and_kill([("", "4 of 29"), (many_keys, "“pass the glass.”")])
+  play_and_kill([("", "6 of 29"), ("\r\t\x1b[F", "10001. pass the glass")])
 }
