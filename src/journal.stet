@@ -32,14 +32,81 @@ pub type Journal {
 
 pub fn Journal.new() -> Journal { Journal {} }
 
+pub spec fn is_blank(journal: Journal) -> Bool {
+  journal.tried.is_empty()
+    and journal.ship.is_empty()
+    and journal.hall.is_empty()
+    and every night: Night {
+      every command: Command { journal.last_time(night, command) is none }
+    }
+}
+
 // `night` is the one that hears the command.
 pub fn Journal.record(edit self, chapter: Chapter, night: Night, command: Command) {
+  claim has_learned(self, old self, chapter, night, command)
+
+  // A reminder names just the sleeper who would stir again, whatever the meters show by then.
+  claim every later: Night {
+    if has_same_things(later, night) and chapter.outcome(later) is :dreaming {
+      foretells(@last_time(later, command), later, chapter.obey(later, command))
+    }
+  }
+
   readings = chapter.read(night, command)
   @tried.push_unique(command)
   add_story(edit @ship, command, readings.ship)
   add_story(edit @hall, command, readings.hall)
   @effects[Attempt(night, command)] =
     effect(readings.ship.makes_sense(), readings.hall.makes_sense())
+}
+
+// The journal has gained what this command showed, and is otherwise as it was.
+pub spec fn has_learned(
+  after: Journal,
+  before: Journal,
+  chapter: Chapter,
+  night: Night,
+  command: Command,
+) -> Bool {
+  ship = chapter.ship.read(night.ship.scene, command)
+  hall = chapter.hall.read(night.hall.scene, command)
+  after.tried == (if before.tried.has(command) { before.tried } else { before.tried + [command] })
+    and has_gained_story(after.ship, before.ship, command, ship)
+    and has_gained_story(after.hall, before.hall, command, hall)
+    and every other: Night {
+      every typed: Command {
+        if typed == command and has_same_things(other, night) {
+          after.last_time(other, typed) is some(kept) and is_effect_of(kept, ship, hall)
+        } else {
+          after.last_time(other, typed) == before.last_time(other, typed)
+        }
+      }
+    }
+}
+
+spec fn has_gained_story(
+  after: [Story],
+  before: [Story],
+  command: Command,
+  reading: Reading,
+) -> Bool {
+  :obeyed(meaning) = reading else return after == before
+  story = Story { command, text: meaning.story }
+  if before.has(story) { after == before } else { after == before + [story] }
+}
+
+spec fn has_same_things(one: Night, other: Night) -> Bool {
+  one.ship.scene == other.ship.scene and one.hall.scene == other.hall.scene
+}
+
+spec fn is_effect_of(kept: Effect, ship: Reading, hall: Reading) -> Bool {
+  (ship is :obeyed(_)) == (kept is :both_obeyed | :hall_left_out)
+    and (hall is :obeyed(_)) == (kept is :both_obeyed | :ship_left_out)
+}
+
+spec fn foretells(kept: Effect?, before: Night, after: Night) -> Bool {
+  (kept is some(:ship_left_out)) == (after.ship.sleep != before.ship.sleep)
+    and (kept is some(:hall_left_out)) == (after.hall.sleep != before.hall.sleep)
 }
 
 fn add_story(edit stories: List<Story>, command: Command, reading: Reading) {

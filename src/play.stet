@@ -3,7 +3,7 @@ import unicode
 import ./draft { Draft }
 import ./game { Game, Move, Stars, stars_for }
 import ./hints
-import ./journal { Effect, Journal }
+import ./journal { Effect, Journal, has_learned, is_blank }
 import ./lines { Parsed, Problem }
 import ./night { Chapter }
 
@@ -22,12 +22,22 @@ pub type Play {
     @best_stars == max(old @best_stars, stars_for(@game.chapter, @game.now.night))
   }
 
+  // The journal learns from each command that's heard, and nothing else changes it.
+  claim every pub method {
+    if @game.past.size > (old @game).past.size and @game.now.heard is some(heard) {
+      has_learned(@journal, old @journal, @game.chapter, (old @game).now.night, heard.command)
+    } else {
+      identical(@journal, old @journal)
+    }
+  }
+
   // A win that undo can bring back has been counted already.
   claim stars_for(@game.chapter, @game.now.night) <= @best_stars
   claim every turn in @game.past { stars_for(@game.chapter, turn.night) <= @best_stars }
 
 pub fn Play.new(chapter: Chapter) -> Play {
   claim result.best_stars == stars_for(chapter, chapter.start())
+  claim is_blank(result.journal)
 
   game = Game(chapter)
   Play { best_stars: game.stars(), game }
