@@ -32,6 +32,7 @@
 - Once a chapter has been won, the list shows its best stars for good, in place of "dreaming" or "awake". The ending's own line rates the win that was just made.
 - A highlighted thing has the other dream's color if a spill set it. "Spills in" is shown even when the spill changed nothing.
 - Quitting doesn't ask first.
+- A panic ends the program, and the turns before it stay saved.
 - The line takes letters of any alphabet, and spaces. Digits and punctuation are ignored, and so is a space when nothing has been typed.
 - Enter does nothing on an empty line. On any other line that isn't a command, its notice is about the first word at fault.
 - A suggestion replaces the line, and doesn't count as typed. A letter typed over all of it begins a new line. Backspace erases its noun and then its verb, and in between another noun can be typed. A hint that says to undo empties the line.
