@@ -1,7 +1,7 @@
 # Notes
 
 ## Open questions
-- Should a hint's "Try this. Press Enter to say it." hide the reminder? The ticket gives a suggestion its reminder, and also says that a notice hides one. Every suggestion came with those words, so both can't hold if they're a notice. They're taken as advice, which the reminder replaces.
+- May `!` suggest a run that wakes someone? The ticket asks for the shortest run to a new story, and lets it cost stirs or the win, but it doesn't lift rule 6. So runs that wake someone, even by their last command, are left out. `!` takes the shortest of the rest, or says to start over if there's none.
 
 ## Rules that must always hold
 1. Both dreams read my command as they stood before I said it. Neither goes first.
@@ -9,7 +9,7 @@
 3. I win only when both dreams are at peace and nobody is awake.
 4. Every chapter can be finished without waking anybody.
 5. Undo puts both dreams and both sleepers back exactly as they were.
-6. A hint never leads me to wake someone, and never calls a night lost that can still be won.
+6. A hint, from `?` or `!`, never leads me to wake someone, and never calls a night lost that can still be won.
 7. The list shows the best stars that I have won in each chapter, never fewer and never more.
 8. A thing is highlighted exactly when the last command changed it.
 9. The game says only the command that I typed, or the suggestion that I accepted. Typing one of the chapter's commands never undoes a turn.
@@ -17,6 +17,8 @@
 11. After I quit and come back, every chapter plays and undoes exactly as if I had never left.
 12. Killing the program loses no turn that I saw, unless "Not saved" was showing, and never damages the save.
 13. A file that the game refuses is never changed.
+14. Asking for a story hint changes nothing in my dreams, my journal or my save.
+15. Following story hints, and starting over when I'm told to or have won, finds every story in a chapter.
 
 ## Other rules
 - A command that makes sense in neither dream changes nothing and stirs nobody.
@@ -35,9 +37,12 @@
 - A panic ends the program, and the turns before it stay saved.
 - The line takes letters of any alphabet, and spaces. Digits and punctuation are ignored, and so is a space when nothing has been typed.
 - Enter does nothing on an empty line. On any other line that isn't a command, its notice is about the first word at fault.
-- A suggestion replaces the line, and doesn't count as typed. A letter typed over all of it begins a new line. Backspace erases its noun and then its verb, and in between another noun can be typed. A hint that says to undo empties the line.
+- A suggestion replaces the line, and doesn't count as typed. A letter typed over all of it begins a new line. Backspace erases its noun and then its verb, and in between another noun can be typed. A hint that has no command to suggest empties the line.
+- A suggestion's reminder replaces "Try this. Press Enter to say it.", for both `?` and `!`.
+- If several runs to a new story are shortest, `!` suggests the first command that comes earliest in the chapter's verbs, and then in its nouns. A run may end in a win, but can't go on past one.
+- `!` does nothing once the chapter has ended, in the journal, or in the list.
 - A line that's too long hides the prompt's advice, and then shows just its end, beside any notice or reminder.
-- While the line is a suggestion, the key help leaves out `?`, to fit on 80 columns. The key still works.
+- While the line is a suggestion, the key help leaves out `?` and `!`, to fit on 80 columns. The keys still work.
 - The journal lists the verbs and the nouns in the order that the chapter shows them.
 - A save that can be read but not written still opens, and a missing one that can't be made is a new game. "Not saved" shows from the first turn.
 - The usual save's folder is made at the start. The folder of a `--save` file has to be there already.
