@@ -1,5 +1,5 @@
 // What the player has seen happen in one chapter. Nothing is ever taken out of it.
-import ./dream { Dream, Reading, Scene }
+import ./dream { Dream, Meaning, Reading, Scene }
 import ./night { Chapter, Night }
 import ./words { Command }
 
@@ -116,6 +116,22 @@ fn add_story(edit stories: List<Story>, command: Command, reading: Reading) {
 // Returns none unless the command has been said with every thing just as it is in this night.
 pub fn Journal.last_time(self, night: Night, command: Command) -> Effect? {
   @effects.get(Attempt(night, command))
+}
+
+// Returns true if either dream would answer the command with a story that isn't here yet.
+pub fn Journal.would_gain_story(self, chapter: Chapter, night: Night, command: Command) -> Bool {
+  readings = chapter.read(night, command)
+  (readings.ship is :obeyed(aboard) and not has_story(@ship, aboard))
+    or (readings.hall is :obeyed(on_stage) and not has_story(@hall, on_stage))
+}
+
+pub fn Journal.has_every_story(self, chapter: Chapter) -> Bool {
+  chapter.ship.meanings.all(meaning => has_story(@ship, meaning))
+    and chapter.hall.meanings.all(meaning => has_story(@hall, meaning))
+}
+
+fn has_story(stories: [Story], meaning: Meaning) -> Bool {
+  stories.has(Story { command: meaning.command, text: meaning.story })
 }
 
 pub fn Journal.story_count(self) -> Int { @ship.size + @hall.size }

@@ -226,3 +226,73 @@ pub fn reminder(chapter: Chapter, history: [Said], now: Position, command: Comma
     "both obeyed."
   }
 }
+
+// One story, and the dream that tells it.
+pub data Told { side: Size, command: Command, story: Text }
+
+pub fn told_by(chapter: Chapter, before: Position, command: Command) -> List<Told> {
+  var told = List<Told>()
+  for side, meant in meanings(chapter, before, command) {
+    if meant is some(meaning) { told.push(Told { side, command, story: meaning.story }) }
+  }
+
+  told
+}
+
+pub fn every_story(chapter: Chapter) -> Set<Told> {
+  var stories = Set<Told>()
+  for side, dream in [chapter.ship, chapter.hall] {
+    for meaning in dream.meanings {
+      stories.add(Told { side, command: meaning.command, story: meaning.story })
+    }
+  }
+
+  stories
+}
+
+// A run of commands whose last one tells a new story.
+pub data StoryRun { first: Command, commands: Int }
+
+// Returns each night's best run to a story that hasn't been found, of those that wake nobody. Like
+// `chart`, this works backward until nothing changes.
+pub fn story_runs(chapter: Chapter, nodes: [Node], found: Set<Told>) -> List<StoryRun?> {
+  var best = nodes.map(
+    node => earliest_of_shortest(chapter, node.exits.filter_map((command, to) => {
+      is_new = told_by(chapter, node.position, command).any(told => not found.has(told))
+      if is_new and nodes[to].outcome is not :woken {
+        some(StoryRun { first: command, commands: 1 })
+      } else {
+        none
+      }
+    }))
+  )
+
+  var is_settled = false
+  while not is_settled {
+    is_settled = true
+    for at in reverse 0..nodes.size {
+      if best[at]?.commands == 1 { continue }
+      runs = nodes[at].exits.filter_map((command, to) => best[to].map(rest => StoryRun {
+        first: command,
+        commands: 1 + rest.commands,
+      }))
+
+      run = earliest_of_shortest(chapter, runs)
+      if run != best[at] { is_settled = false }
+      best[at] = run
+    }
+  }
+
+  best
+}
+
+fn earliest_of_shortest(chapter: Chapter, runs: [StoryRun]) -> StoryRun? {
+  runs.min_by(
+    run => (
+      run.commands,
+      chapter.verbs.find(run.first.verb) else panic("it's one of the chapter's verbs"),
+      chapter.hall.start.find_where(fact => fact.noun == run.first.noun)
+        else panic("it's one of the chapter's nouns"),
+    )
+  )
+}
