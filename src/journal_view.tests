@@ -35,7 +35,7 @@ fn journal_after(keys: Str, chapter: Chapter = tuning.chapter) -> List<Text> {
 }
 
 test "the key help offers the journal, and is never cut short" {
-  screen = screen_after(each("", "t", "?", "?\x7f", "sb\rsb\rsb\r", "?\r".repeat(6)))
+  screen = screen_after(each("", "t", "?", "?\x7f", "!", "!\x7fc", "sb\rsb\rsb\r", "?\r".repeat(6)))
   expect screen.lines()[23].trim().ends_with("tab journal  escape chapters")
 }
 
@@ -99,7 +99,7 @@ test "a dream's stories for a command are in the order that they were found" {
 
 test "the game's keys do nothing in the journal, and closing it leaves everything as it was" {
   before = each("tb\rstrike", "tb\rsp", "tb\r?", "tb\rz\r", "sb\rsb\rsb\r", "?\r".repeat(6))
-  ignored = each("ux?\x7f\r", "\r", "tcq")
+  ignored = each("ux?\x7f\r", "\r", "tcq", "!")
   expect screen_after("{before}\t{ignored}") == screen_after("{before}\t")
   expect screen_after("{before}\t{ignored}{each("\t", "\x1b")}") == screen_after(before)
 }

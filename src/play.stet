@@ -6,6 +6,8 @@ import ./hints
 import ./journal { Effect, Journal, has_learned, is_blank }
 import ./lines { Parsed, Problem }
 import ./night { Chapter }
+import ./story_hints
+import ./words { Command }
 
 pub type Play {
   pub readonly game: Game,
@@ -111,17 +113,30 @@ pub fn Play.start_over(edit self) { @make(:start_over) }
 // A hint fills in the command, and leaves it to the player to say it.
 pub fn Play.ask_for_hint(edit self) {
   match hints.advise(@game) {
-    :say(command) => {
-      @draft = Draft.suggesting(command)
-
-      // These words would hide the suggestion's reminder.
-      @notice = if @reminder() is none { "Try this. Press Enter to say it." } else { "" }
-    }
-    :undo(turns) => (@draft, @notice) =
-      (Draft(), "There's no peace this way. Undo {turns.with_noun("turn", "turns")}.")
+    :say(command) => @suggest(command)
+    :undo(turns) => @tell("There's no peace this way. Undo {turns.with_noun("turn", "turns")}.")
     :finished => {}
   }
 }
+
+pub fn Play.ask_for_story_hint(edit self) {
+  if not @has_prompt() { return }
+  match story_hints.advise(@game.chapter, @game.now.night, @journal) {
+    :say(command) => @suggest(command)
+    :start_over => @tell("No new story this way. Start over with x.")
+    :all_found => @tell("You have found every story here.")
+  }
+}
+
+fn Play.suggest(edit self, command: Command) {
+  @draft = Draft.suggesting(command)
+
+  // These words would hide the suggestion's reminder.
+  @notice = if @reminder() is none { "Try this. Press Enter to say it." } else { "" }
+}
+
+// The line is emptied, so that u and x are shortcuts.
+fn Play.tell(edit self, notice: Str) { (@draft, @notice) = (Draft(), notice) }
 
 fn Play.make(edit self, move: Move) {
   @apply(move)
@@ -145,7 +160,15 @@ pub fn Play.apply(edit self, move: Move) {
 
 pub fn Play.take_new_moves(edit self) -> List<Move> { replace(edit @new_moves, []) }
 
-pub type Action = type_key(Char) | erase | say | undo | start_over | ask_for_hint | come_back
+pub type Action =
+  | type_key(Char)
+  | erase
+  | say
+  | undo
+  | start_over
+  | ask_for_hint
+  | ask_for_story_hint
+  | come_back
 
 // Whatever the player does, in any number of runs, the moves that were taken bring it all back.
 pub fn moves_restore_everything(chapter: Chapter, actions: [Action]) -> Bool {
@@ -164,6 +187,7 @@ pub fn moves_restore_everything(chapter: Chapter, actions: [Action]) -> Bool {
       :undo => played.undo()
       :start_over => played.start_over()
       :ask_for_hint => played.ask_for_hint()
+      :ask_for_story_hint => played.ask_for_story_hint()
       :come_back => played = copy restored
     }
 

@@ -40,10 +40,13 @@ fn handle_keys(edit play: Play) {
   if is_shortcut_pressed(play, 'x', help: "start over") { play.start_over() }
 
   // With a suggestion showing every key works, and there isn't room to list them all.
-  hint = if play.draft.is_empty() or play.draft.has_typing() { "hint" } else { "" }
+  has_room = play.draft.is_empty() or play.draft.has_typing()
+  (hint, story) = if has_room { ("hint", "story") } else { ("", "") }
   if play.game.outcome() is not :at_peace and ui.is_pressed(:char('?'), help: hint) {
     play.ask_for_hint()
   }
+
+  if play.has_prompt() and ui.is_pressed(:char('!'), help: story) { play.ask_for_story_hint() }
 
   ui.on_event(event => {
     :key(:char(key), :plain) = event else return false

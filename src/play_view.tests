@@ -261,6 +261,79 @@ test "? fills in a command, or says how far to undo" {
   expect screen_after("sb\rsb\rsb\r?").contains("Undo 2 turns.")
 }
 
+// Follows story hints, and returns the initials of the commands that were said.
+fn follow_story_hints(edit session: ui.Session, edit play: Play, count: Int) -> Text {
+  var said = List<Text>()
+  for _ in 0..count {
+    session.send_keys("!\r")
+    _ = render(edit session, edit play)
+    heard = play.game.now.heard else panic("a command was suggested")
+    said.push("{heard.command.verb.name[..1]}{heard.command.noun.name[..1]}")
+  }
+
+  said.join(" ")
+}
+
+fn tally_after(keys: Str, chapter: Chapter = tuning.chapter) -> Text {
+  var play = Play(chapter), session = ui.Session.new((80, 23))
+  session.send_keys(keys)
+  _ = render(edit session, edit play)
+  play.journal.tally(chapter)
+}
+
+test "seven story hints win the first chapter, and find all of its stories" {
+  expect prompt_after("!") == "> take the bow   Try this. Press Enter to say it."
+  expect tally_after("!") == "0 of 13"
+
+  var play = Play(tuning.chapter), session = ui.Session.new((80, 23))
+  expect follow_story_hints(edit session, edit play, 7) == "tb tc sb sp tp sc tb"
+  expect play.game.stars() == 2 and play.journal.tally(tuning.chapter) == "13 of 13"
+
+  won = "!\r".repeat(7)
+  expect screen_after("{won}!") == screen_after(won)
+  expect prompt_after("{won}x{each("", "take", "?")}!") == "> …   You have found every story here."
+}
+
+test "after a win, ! leads to the stories that ? passed by" {
+  var keys = "tb\rtc\rsp\rtp\rsc\rtb\rx?"
+  expect prompt_after(keys) == "> take the bow   Last time: both obeyed."
+
+  for (prompt, tally) in [
+    ("> strike the bow   Try this. Press Enter to say it.", "12 of 13"),
+    ("> take the bow   Last time: both obeyed.", "12 of 13"),
+    ("> strike the bow   Try this. Press Enter to say it.", "13 of 13"),
+  ] {
+    expect prompt_after("{keys}!") == prompt
+    keys.add("!\r")
+    expect tally_after(keys) == tally
+  }
+}
+
+test "! says to start over when the missing story has been left behind" {
+  keys = "tl sb cb ch rw sh cb xtl sb cb ch rl rw sh tw take!".replace(" ", "\r")
+  var play = Play(fog.chapter), session = ui.Session.new((80, 23))
+  session.send_keys(keys)
+  screen = render(edit session, edit play)
+  expect screen.lines()[22].trim() == "> …   No new story this way. Start over with x."
+  expect play.journal.tally(fog.chapter) == "15 of 16"
+
+  session.send_keys("x")
+  expect follow_story_hints(edit session, edit play, 2) == "ch sh"
+  expect play.journal.tally(fog.chapter) == "16 of 16"
+}
+
+test "a suggestion from ! takes every key as one from ? does" {
+  keys = each("\r", " ", "s", "u", "x", "\x7f", "\x7f\r", "\x7f\x7f", "\x7fp\r", "?", "!")
+  expect screen_after("sc\rstrike!{keys}") == screen_after("sc\rstrike?{keys}")
+}
+
+test "! does nothing once the chapter has ended" {
+  ended = keys_to(each(Outcome.woken, :at_peace), organ.chapter)
+  (before, after) = each(("", ""), ("?", ""), ("so", "u"))
+  expect screen_after("{ended}{before}!{after}", organ.chapter)
+    == screen_after("{ended}{before}{after}", organ.chapter)
+}
+
 test "a reminder needs every thing in both dreams to be as it was" {
   expect prompt_after("sb\rusb", fog.chapter) == "> sb → sound the bar   Last time: Mara stirred."
   changed = "sb\rusb\x7f\x7ftl\rsb"

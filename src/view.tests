@@ -57,6 +57,30 @@ test "a chapter that has ended takes no more words, and only a win goes on" {
   expect screen_after("\r{solution}tb?") == screen_after("\r{solution}")
 }
 
+test "! does nothing in the list" {
+  before = each("", "\x1b[B", "\rstrike\x1b")
+  after = each("", "\r")
+  expect screen_after("{before}!{after}") == screen_after("{before}{after}")
+}
+
+fn key_help_after(keys: Str) -> Text { screen_after("\r{keys}").lines()[23].trim() }
+
+test "! is ignored in the journal, and then replaces the line that was typed" {
+  typed = "strike\t!\t"
+  expect screen_after("\r{typed}").contains("> strike   ")
+  expect key_help_after(typed)
+    == "enter say  backspace erase  ? hint  ! story  tab journal  escape chapters"
+  expect screen_after("\r{typed}!").contains("> take the bow   ")
+  expect screen_after("\r{typed}!\x7fc\r").contains("You whisper, “take the chord.”")
+}
+
+test "the key help has ! wherever it has ?, until the chapter ends" {
+  expect key_help_after(each("", "t", "!\x7fc", "sb\rsb\r?")).contains("? hint  ! story")
+  expect not key_help_after(each("!", "?", "!\x7f", solution)).contains("!")
+  expect key_help_after("sb\rsb\rsb\r")
+    == "u undo  x start over  ? hint  tab journal  escape chapters"
+}
+
 test "a win can be undone or started over, and its stars stay" {
   after = each("u", "x", "xsb\rsb\rsb\r")
   expect not screen_after("\r{solution}{after}").contains("just like applause")
@@ -148,6 +172,7 @@ test "after any keys, the moves bring back every chapter's game, stars and journ
     "sb\r",
     "tl\r",
     "?\r",
+    "!\r",
     "s",
     "u",
     "x",
@@ -185,7 +210,7 @@ test "any keys can be pressed on a terminal of any size" (
   rows: Extent,
   choices: List<u8>,
 ) {
-  keys = "\r\r\rtsbpcux?\x7f\x1bé7 \t".char_list()
+  keys = "\r\r\rtsbpcux?!\x7f\x1bé7 \t".char_list()
   var app = App([book.chapters[0]]), session = ui.Session.new((columns, rows))
   for choice in choices {
     session.send_keys("{keys[choice % keys.size]}", uses_alt: false)
