@@ -85,6 +85,41 @@ test "the next run is as the last was left, unless it has another save" with sce
   })
 }
 
+test "asking for a story hint leaves the save as it was" with scenarios {
+  scenarios.run(main.main, autostart: false, () => {
+    game = start_game()
+    (keys, prompt, tally) = each(
+      ("", "> take the bow   Try this. Press Enter to say it.", " 0 of 13"),
+      ("tb\rtc\rsp\rtp\rsc\rtb\ru", "> strike the bow   Try this.", "11 of 13"),
+      ("tb\rsb\rtc\rsp\rtp\rsc\rtb\rx", "You have found every story here.", "13 of 13"),
+    )
+    _ = press(game, "\r{keys}")
+    before = read_file("night")
+    expect press(game, "!").contains(prompt) and read_file("night") == before
+    expect press(game, "\t").contains(tally)
+    _ = press(game, "\t")
+    quit_from_chapter(game)
+    expect read_file("night") == before
+  })
+}
+
+test "story hints know what was found in an earlier run" with scenarios {
+  scenarios.run(main.main, autostart: false, () => {
+    first = start_game()
+    _ = press(first, "\x1b[F\x1b[A\rrw\rrs\rsp\rrk\rts\rtb\rss\rds\rtk\rdw\rx")
+    quit_from_chapter(first)
+
+    game = start_game()
+    expect press(game, "\r").contains("The Home Key ·")
+    for command in ["raise the wind", "sound the pipe", "raise the key", "drop the key"] {
+      expect press(game, "\t").contains("18 of 19")
+      expect press(game, "\t!\r").contains("You whisper, “{command}.”")
+    }
+
+    expect press(game, "\t").contains("19 of 19")
+  })
+}
+
 const short_save = "Two Sleepers, One Dream: save format 1\n- Tuning Up: take the bow\n."
 
 test "a file that's refused is named, with the reason, and left as it was" with scenarios {

@@ -363,19 +363,19 @@ test "a reminder stays in sight beside a long line" {
   expect prompt.ends_with(" chord → strike the chord   Last time: nothing happened.")
 }
 
-type Step = say(u8) | follow_hint | undo | start_over
+type Step = say(u8) | follow_hint | follow_story_hint | undo | start_over
 type Steps = List<Step> where it.size <= 30
 
-test "after any play, the reminders and the stories are the model's" (number: u8, steps: Steps) {
-  set_time_limit(120s)
-  chapter = book.chapters[number % book.chapters.size]
-  commands = chapter.commands()
-  var play = Play(chapter), session = ui.Session.new((80, 23)), history = List<model.Said>()
+// Takes the steps, and undoes until there's a prompt. Returns each command that was heard.
+fn take_steps(edit session: ui.Session, edit play: Play, steps: Steps) -> List<model.Said> {
+  commands = play.game.chapter.commands()
+  var history = List<model.Said>()
   for step in steps {
     (before, turns) = (model.position_of(play.game.now.night), play.game.past.size)
     session.send_keys(match step {
       :say(choice) => "{commands[choice % commands.size]}\r"
       :follow_hint => "?\r"
+      :follow_story_hint => "!\r"
       :undo => "u"
       :start_over => "x"
     })
@@ -388,6 +388,15 @@ test "after any play, the reminders and the stories are the model's" (number: u8
 
   play.undo()
   while not play.has_prompt() { play.undo() }
+  history
+}
+
+test "after any play, the reminders and the stories are the model's" (number: u8, steps: Steps) {
+  set_time_limit(120s)
+  chapter = book.chapters[number % book.chapters.size]
+  commands = chapter.commands()
+  var play = Play(chapter), session = ui.Session.new((80, 23))
+  history = take_steps(edit session, edit play, steps)
   now = model.position_of(play.game.now.night)
   for command in commands {
     session.send_keys("\x7f\x7f{command.verb.name[..1]}{command.noun.name[..1]}")
@@ -400,6 +409,44 @@ test "after any play, the reminders and the stories are the model's" (number: u8
       expect told == model.stories_told(chapter, history, side, command)
     }
   }
+}
+
+// Follows story hints to the end, and starts over only when told to, or after a win.
+fn expect_hints_find_every_story(chapter: Chapter, steps: Steps) {
+  var play = Play(chapter), session = ui.Session.new((80, 23)), found = Set<model.Told>()
+  for said in take_steps(edit session, edit play, steps) {
+    found.extend(model.told_by(chapter, said.before, said.command))
+  }
+
+  // To ask twice in one night with the same stories would be to go around in circles.
+  var asked = Set<(model.Position, Size)>()
+  loop {
+    before = model.position_of(play.game.now.night)
+    expect asked.add((before, found.size))
+    session.send_keys("!")
+    screen = render(edit session, edit play)
+    if screen.contains("You have found every story here.") { break }
+    if play.has_prompt() { expect found != model.every_story(chapter) }
+
+    starts_over = not play.has_prompt() or screen.contains("Start over with x.")
+    session.send_keys(if starts_over { "x" } else { "\r" })
+    _ = render(edit session, edit play)
+    expect play.game.outcome() != :woken
+    if play.game.now.heard is some(heard) {
+      found.extend(model.told_by(chapter, before, heard.command))
+    }
+  }
+
+  expect found == model.every_story(chapter)
+}
+
+test "from a new game, story hints find every story and wake nobody" {
+  expect_hints_find_every_story(book.chapters[each(0..book.chapters.size)], [])
+}
+
+test "after any play, story hints find every story and wake nobody" (number: u8, steps: Steps) {
+  set_time_limit(120s)
+  expect_hints_find_every_story(book.chapters[number % book.chapters.size], steps)
 }
 
 test "the pictures move as time passes, and the game doesn't" {

@@ -8,8 +8,16 @@ import extra/tui
 
 // Plays the program's output on `screen`, which is a terminal emulator, until that shows `text`.
 fn wait_for(terminal: net.Conn, edit screen: tui.Pane, text: Str) {
+  // The pictures never stop moving, so the time limit is on the whole wait.
+  deadline = Clock.monotonic() + 10s
   while not screen.frame(0).text().contains(text) {
-    output = tasks.limit_waits(10s, () => terminal.next()) catch _ { none }
+    left = deadline - Clock.monotonic()
+    output = if left > 0s {
+      tasks.limit_waits(left, () => terminal.next()) catch _ { none }
+    } else {
+      none
+    }
+
     _ = screen.push(output else panic("it didn't show {text}, but {screen.frame(0).text()}"))
   }
 }
@@ -88,4 +96,9 @@ fn main() {
   many_keys = "\r{"p\x7f".repeat(500)}pg\r"
   play_and_kill([("", "4 of 29"), (many_keys, "“pass the glass.”")])
   play_and_kill([("", "6 of 29"), ("\r\t\x1b[F", "10001. pass the glass")])
+
+  // Enter leaves a chapter that has been won, so each hint is followed by opening it from the list.
+  until_stuck = "!\r\x1b\r".repeat(20)
+  story_hints = "\r{"{until_stuck}x".repeat(4)}!"
+  play_and_kill([("", "6 of 29"), (story_hints, "You have found every story here.")])
 }
