@@ -6,10 +6,10 @@ import ./words { Command }
 part proofs/hints
 
 // Any number of commands, to be said one after another.
-spec data Plan { commands: List<Command> }
+pub spec data Plan { commands: List<Command> }
 
 // As in `Game.say`, a chapter that has ended hears no more.
-spec fn played(chapter: Chapter, from: Night, commands: [Command]) -> Night {
+pub spec fn played(chapter: Chapter, from: Night, commands: [Command]) -> Night {
   last = commands.last() else return from
   night = played(chapter, from, commands[..commands.size - 1])
   if chapter.outcome(night) is :dreaming { chapter.obey(night, last) } else { night }

@@ -45,6 +45,10 @@ pub spec fn is_blank(journal: Journal) -> Bool {
 pub fn Journal.record(edit self, chapter: Chapter, night: Night, command: Command) {
   claim has_learned(self, old self, chapter, night, command)
 
+  // The count rises for just the commands that a story hint takes to be new.
+  claim (@ship.size + @hall.size > (old @ship).size + (old @hall).size)
+    == tells_new_story(old self, chapter, night, command)
+
   // A reminder names just the sleeper who would stir again, whatever the meters show by then.
   claim every later: Night {
     if has_same_things(later, night) and chapter.outcome(later) is :dreaming {
@@ -120,12 +124,40 @@ pub fn Journal.last_time(self, night: Night, command: Command) -> Effect? {
 
 // Returns true if either dream would answer the command with a story that isn't here yet.
 pub fn Journal.would_gain_story(self, chapter: Chapter, night: Night, command: Command) -> Bool {
+  claim result == tells_new_story(self, chapter, night, command)
+
   readings = chapter.read(night, command)
   (readings.ship is :obeyed(aboard) and not has_story(@ship, aboard))
     or (readings.hall is :obeyed(on_stage) and not has_story(@hall, on_stage))
 }
 
+pub spec fn tells_new_story(
+  journal: Journal,
+  chapter: Chapter,
+  night: Night,
+  command: Command,
+) -> Bool {
+  is_new(journal.ship, command, chapter.ship.read(night.ship.scene, command))
+    or is_new(journal.hall, command, chapter.hall.read(night.hall.scene, command))
+}
+
+spec fn is_new(stories: [Story], command: Command, reading: Reading) -> Bool {
+  reading is :obeyed(meaning) and not stories.has(Story { command, text: meaning.story })
+}
+
+pub spec fn lacks_nothing(journal: Journal, chapter: Chapter) -> Bool {
+  has_all_of(journal.ship, chapter.ship) and has_all_of(journal.hall, chapter.hall)
+}
+
+spec fn has_all_of(stories: [Story], dream: Dream) -> Bool {
+  every meaning in dream.meanings {
+    stories.has(Story { command: meaning.command, text: meaning.story })
+  }
+}
+
 pub fn Journal.has_every_story(self, chapter: Chapter) -> Bool {
+  claim result == lacks_nothing(self, chapter)
+
   chapter.ship.meanings.all(meaning => has_story(@ship, meaning))
     and chapter.hall.meanings.all(meaning => has_story(@hall, meaning))
 }

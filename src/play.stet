@@ -120,6 +120,10 @@ pub fn Play.ask_for_hint(edit self) {
 }
 
 pub fn Play.ask_for_story_hint(edit self) {
+  // Only the line and the notice change, so there's no move to save.
+  claim identical(self, Play { ..old self, draft: @draft, notice: @notice })
+  claim if not (old self).has_prompt() { identical(self, old self) }
+
   if not @has_prompt() { return }
   match story_hints.advise(@game.chapter, @game.now.night, @journal) {
     :say(command) => @suggest(command)
