@@ -46,9 +46,12 @@ fn shortest_run(chapter: Chapter, from: Night, journal: Journal) -> Run? {
   // Each round's runs are one command longer. They stay in the order of their first commands, so
   // the earliest of a tie is found first.
   while not runs.is_empty() {
-    invariant length >= 0 and seen.has(from)
     invariant are_runs(chapter, from, runs, length)
+
+    // This is why the first run to find a story is a shortest one.
     invariant has_tried_all(chapter, from, journal, seen, length)
+
+    // This is why nothing has been missed once there are no runs left.
     invariant every night in seen {
       ends_in(runs, night) or is_searched(chapter, night, journal, seen)
     }
@@ -66,7 +69,6 @@ fn shortest_run(chapter: Chapter, from: Night, journal: Journal) -> Run? {
       if chapter.outcome(run.end) is not :dreaming { continue }
       for at, command in commands {
         invariant are_runs(chapter, from, longer, length + 1)
-        invariant every night in seen { known.has(night) or ends_in(longer, night) }
         invariant every night in known {
           seen.has(night)
             and (ends_in(runs[done..], night) or is_searched(chapter, night, journal, seen))

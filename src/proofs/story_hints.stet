@@ -72,42 +72,6 @@ proof fn one_more_round(
   }
 
   claim has_tried_all(chapter, from, journal, seen, length + 1)
-
-  prove every plan: Plan {
-    if plan.commands.size <= length + 1
-        and every command in plan.commands { offers(chapter, command) } {
-      seen.has(played(chapter, from, plan.commands))
-        and not finds_story(chapter, from, journal, plan)
-    }
-  } by {
-    one_more_command(chapter, from, journal, known, seen, length, plan)
-  }
-}
-
-proof fn one_more_command(
-  chapter: Chapter,
-  from: Night,
-  journal: Journal,
-  known: Set<Night>,
-  seen: Set<Night>,
-  length: Int,
-  plan: Plan,
-) {
-  require length >= 0 and has_tried_all(chapter, from, journal, known, length)
-  require every night in known {
-    seen.has(night) and is_searched(chapter, night, journal, seen)
-  }
-
-  require plan.commands.size <= length + 1
-  require every command in plan.commands { offers(chapter, command) }
-  claim seen.has(played(chapter, from, plan.commands))
-  claim not finds_story(chapter, from, journal, plan)
-
-  if plan.commands.size > 0 {
-    shorter = Plan { commands: plan.commands[..plan.commands.size - 1] }
-    prove not finds_story(chapter, from, journal, shorter)
-    prove known.has(played(chapter, from, shorter.commands))
-  }
 }
 
 // Once every night that's been seen is searched, no commands lead to another, or to a new story.
