@@ -22,10 +22,13 @@ A command is one of the chapter's verbs, an optional "the", and one of its nouns
 | `u` | undoes a turn, even after someone has woken |
 | `x` | starts the chapter over, which can be undone too |
 | `?` | suggests the next command, or says how far to undo |
+| `!` | suggests a command toward the nearest story that you haven't found, or says to start over, or that you have them all |
 | Tab | opens the chapter's journal, where the arrow and page keys scroll, and Tab or Esc closes it |
 | Esc | returns to the list of chapters, where `q` quits |
 
 The journal has your route from the opening, and every story that you have found, even if you undid it. If you have said a command before with every thing just as it is now, the prompt says what happened last time.
+
+A story hint may cost you stirs or the win, but it never wakes anybody.
 
 The list shows your best stars and your count of stories in each chapter. Every chapter is open from the start.
 
@@ -45,20 +48,24 @@ These hold for any chapter that could be written:
 - A sleeper moves one step toward waking if only the other dream understood the command, and otherwise not at all.
 - A chapter is won exactly when both dreams are at peace and nobody is awake. Once it has ended, commands change nothing.
 - Starting over leads to the chapter's opening. After any mix of commands, undos and starting over, undoing the turns that are left restores both dreams, both sleepers and the history exactly.
-- A hinted command wakes nobody, and begins a win with the fewest stirs that are still possible.
-- A hint says to undo exactly when the night can't be won, and just as far as the latest turn that could.
+- A command that `?` suggests wakes nobody, and begins a win with the fewest stirs that are still possible.
+- `?` says to undo exactly when the night can't be won, and just as far as the latest turn that could.
+- A command that `!` suggests wakes nobody. It begins a shortest run, of those that wake nobody, whose last command adds a story to the journal. Which one it takes in a tie is only tested.
+- `!` says that every story is found exactly when the journal has them all. Otherwise it says to start over exactly when there's no such run.
+- Asking for a story hint changes only the line and the notice, and records no move to save. Once the chapter has ended, it changes nothing.
 - A line's words are taken as a command exactly when they spell one of the chapter's, and never as one that they don't spell. Until the chapter ends, saying the line says that command, as one turn. Saying any other line leaves the game as it was.
 - A chapter's best stars are those of its best win so far, whatever is said, undone or started over. A win earns two if its stirs are the chapter's count of the fewest, and otherwise one.
 - A journal begins blank, and only a command that's heard changes it. It gains that command and the stories that were told, each once and in the order found, and loses nothing.
 - Saying a command gives it a reminder in just the nights where every thing is the same. The reminder is what the dreams did, and names a sleeper exactly when that one would stir again.
 - After any play, making a chapter's recorded moves again gives the same game, undo history, best stars, journal and reminders.
 
-The proofs stop at the rules. They don't cover the keys that make a line, or splitting it into lower-case words. Nor do they cover the screen, with its highlights, its list of stars and its "Not while…" clues, or the journal's page, with its route and its count. Writing the moves to a file, reading them back and giving them to the right chapter are only tested. They don't say that a hint's search ends, and asking for one in a chapter with no solution would panic. A meaning that named a thing outside its scene, or changed one thing twice, would lose that change. Tests check that no supplied chapter has these faults.
+The proofs stop at the rules. They don't cover the keys that make a line, splitting it into lower-case words, or putting a hint's answer at the prompt. Nor do they cover the screen, with its highlights, its list of stars and its "Not while…" clues, or the journal's page, with its route and its count. Writing the moves to a file, reading them back and giving them to the right chapter are only tested. They don't say that a hint's search ends, and pressing `?` in a chapter with no solution would panic. A meaning that named a thing outside its scene, or changed one thing twice, would lose that change. Tests check that no supplied chapter has these faults.
 
 ## What's only tested
 The tests have a second version of the rules, src/model.tests, which calls none of the game's functions. They compare the two in every night that can be reached in the five chapters:
 - Every command does what the model says.
-- Each hint is on a shortest of the quietest wins, so following hints ends in peace.
+- Each hint from `?` is on a shortest of the quietest wins, so following them ends in peace.
+- With each story missing in turn, `!` gives the model's answer, ties included, and from the opening it always has a command to suggest.
 - Each chapter's count of fewest stirs is right, and just those wins get the second star.
 - Each half of the screen shows its own sleeper's meter and face, and its own things and wish.
 - A thing is highlighted exactly when the last command changed it, and in the right color. One screen is drawn for each mix of meanings and changes.
@@ -69,12 +76,13 @@ They also check that:
 - Every story can be reached, is told on its own half with any stir or spill, and fits on 80 by 24.
 - Every spelling of every command says that command and does nothing else, and after an ending it changes nothing. Lines with random typos say just what they spell.
 - After random play, the reminders at the prompt and the journal's stories are the model's. With every story found, the count is the chapter's total, and scrolling shows each one whole on 80 by 24.
+- From a new game, and after random play, following story hints finds every story and wakes nobody, if you start over when you're told to or have won. Asking for one leaves the save's bytes as they were.
 - Every move reads back from a save, and a save that's cut at any byte is refused.
 - Through simulated kills and disk failures, the save opens with each turn that was shown without "Not saved". So it does through power cuts, once a first turn has been saved. Of two copies that start at once, just one plays.
 - The built program comes back after SIGKILL, and stays quick with 10,000 turns saved.
 - The route, the files that are refused, the other keys, the prompt and its notices, the stars in the list and the wording of the clues are right, on examples.
 
 ## The code
-src/dream.stet, night.stet and game.stet have the rules, src/draft.stet keeps the typed line and src/lines.stet reads it, src/reasons.stet picks the clues, src/journal.stet keeps what has been seen, src/save_format.stet and save_file.stet keep the save, and src/chapters/ has the writing. To add a chapter, list it in src/book.stet and give it a walkthrough in src/book.tests. If you change a rule, change it in src/model.tests too.
+src/dream.stet, night.stet and game.stet have the rules, src/draft.stet keeps the typed line and src/lines.stet reads it, src/reasons.stet picks the clues, src/hints.stet and story_hints.stet search for the hints, src/journal.stet keeps what has been seen, src/save_format.stet and save_file.stet keep the save, and src/chapters/ has the writing. To add a chapter, list it in src/book.stet and give it a walkthrough in src/book.tests. If you change a rule, change it in src/model.tests too.
 
 A save lists moves by their chapter's title and their words, and they're played again at the start. So renaming a chapter or a word makes old saves be refused, and changing a meaning changes where their moves lead.
