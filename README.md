@@ -41,28 +41,34 @@ Every command, undo and starting over is saved at once, and the next run carries
 A missing or empty file is a new game. If the file can't be read, isn't a whole save of this game, or is in use by another copy, the program says why, leaves it alone and exits with 1. If saving fails during play, "Not saved" shows until a later save works.
 
 ## What's proved
+A dream's *things* are its bow, its pitch and so on. A *meaning* is one way that a dream can obey a command, and it fits when the things are as it needs them. A *spill* is a change that it makes in the other dream.
+
 These hold for any chapter that could be written:
 - A dream understands a command exactly when one of its meanings fits, and uses the first that does.
-- Both dreams change by what a command meant before either changed, and come out the same if they trade places. Those same readings are kept for the screen's stories.
+- Both dreams read a command before either changes, and would come out the same if they traded places. The game keeps what each understood, for the screen to tell.
 - A thing that a meaning or a spill changes takes its new state, a spill wins if both change it, and every other thing stays as it was.
 - A sleeper moves one step toward waking if only the other dream understood the command, and otherwise not at all.
 - A chapter is won exactly when both dreams are at peace and nobody is awake. Once it has ended, commands change nothing.
-- Starting over leads to the chapter's opening. After any mix of commands, undos and starting over, undoing the turns that are left restores both dreams, both sleepers and the history exactly.
-- A command that `?` suggests wakes nobody, and begins a win with the fewest stirs that are still possible.
-- `?` says to undo exactly when the night can't be won, and just as far as the latest turn that could.
-- A command that `!` suggests wakes nobody. It begins a shortest run, of those that wake nobody, whose last command adds a story to the journal. Which one it takes in a tie is only tested.
-- `!` says that every story is found exactly when the journal has them all. Otherwise it says to start over exactly when there's no such run.
+- Starting over leads to the chapter's opening. Undo takes back one command or one starting over, and restores both dreams, both sleepers and the history exactly, however far back you go.
+- A command that `?` suggests wakes nobody, and keeps the quietest win that's still possible within reach. That it brings the win any nearer is only tested.
+- `?` says to undo exactly when you can no longer win, and just as far as the latest turn where you could.
+- A command that `!` suggests begins a shortest way to a new story, of the ways that wake nobody. Which one it takes in a tie is only tested.
+- `!` says that every story is found exactly when the journal has them all. Otherwise it says to start over exactly when you can't reach a new one without waking someone. That starting over helps is only tested.
 - Asking for a story hint changes only the line and the notice, and records no move to save. Once the chapter has ended, it changes nothing.
 - A line's words are taken as a command exactly when they spell one of the chapter's, and never as one that they don't spell. Until the chapter ends, saying the line says that command, as one turn. Saying any other line leaves the game as it was.
-- A chapter's best stars are those of its best win so far, whatever is said, undone or started over. A win earns two if its stirs are the chapter's count of the fewest, and otherwise one.
-- A journal begins blank, and only a command that's heard changes it. It gains that command and the stories that were told, each once and in the order found, and loses nothing.
-- Saying a command gives it a reminder in just the nights where every thing is the same. The reminder is what the dreams did, and names a sleeper exactly when that one would stir again.
-- After any play, making a chapter's recorded moves again gives the same game, undo history, best stars, journal and reminders.
+- A chapter's best stars are those of its best win so far, whatever is said, undone or started over. A win earns two if its stirs match the chapter's target, and otherwise one. That the target is the fewest possible is only tested.
+- A journal begins blank, and changes only when you say a command. It gains that command and the stories that were told, each once and in the order found, and loses nothing.
+- A command has a reminder exactly when you have said it before with every thing as it is now. The reminder records which dreams obeyed, and so who would stir again.
+- After any play, replaying a chapter's recorded moves gives the same game, undo history, best stars, journal and reminders.
 
-The proofs stop at the rules. They don't cover the keys that make a line, splitting it into lower-case words, or putting a hint's answer at the prompt. Nor do they cover the screen, with its highlights, its list of stars and its "Not while…" clues, or the journal's page, with its route and its count. Writing the moves to a file, reading them back and giving them to the right chapter are only tested. They don't say that a hint's search ends, and pressing `?` in a chapter with no solution would panic. A meaning that named a thing outside its scene, or changed one thing twice, would lose that change. Tests check that no supplied chapter has these faults.
+The proofs stop at the rules. These parts around them are only tested:
+- **The keys:** that each one, including `u`, `x`, `?` and `!`, uses the right rule on your game, and that your typing is split into the right words.
+- **The screen:** all that it shows, including hints, reminders, highlights, stars, "Not while…" clues and the journal's page.
+- **The save:** writing the moves to a file, reading them back and giving them to the right chapter.
+- **The five chapters:** that each can be won without waking anybody, and that its searches for hints end. In a chapter with no solution, `?` would crash the game. Tests also check that no meaning changes a thing twice, or one that the dream lacks, since that change would be lost.
 
 ## What's only tested
-The tests have a second version of the rules, src/model.tests, which calls none of the game's functions. They compare the two in every night that can be reached in the five chapters:
+The tests have a second version of the rules, src/model.tests, which calls none of the game's functions. They compare the two in every position that can be reached in the five chapters:
 - Every command does what the model says.
 - Each hint from `?` is on a shortest of the quietest wins, so following them ends in peace.
 - With each story missing in turn, `!` gives the model's answer, ties included, and from the opening it always has a command to suggest.
