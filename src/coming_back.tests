@@ -1,4 +1,5 @@
 // These tests run several copies of the real main on one simulated machine.
+import io
 import extra/tui
 import server/scenarios {
   HostProcess, becomes_true, main_host, read_file, run_command, set_disk_fault, start_command,
@@ -38,6 +39,11 @@ fn kill(game: HostProcess) {
 fn quit_from_chapter(game: HostProcess) {
   game.type_text("\x1bq")
   expect game.wait_for_exit(1s) == 0
+}
+
+// Returns what the program said on standard error.
+fn complaint(game: HostProcess) -> Text? {
+  game.terminal_output().cut_text("two-sleepers: ").1.map(rest => "{rest.trim()}")
 }
 
 test "after a kill, the stars, the count and the whole history come back" with scenarios {
@@ -193,6 +199,61 @@ test "quitting tries once more, and says so if that fails" with scenarios {
     quit_from_chapter(game)
     expect read_file("night") == if has_room { short_save } else { "" }
     expect game.terminal_output().contains("weren't saved") == not has_room
+  })
+}
+
+const win = "tb\rtc\rsp\rtp\rsc\rtb\r"
+const usual_folder = "/home/ann/.local/state/two-sleepers"
+
+fn remove(path: Path) {
+  main_host().run_function(() => io.remove_tree(path) catch e { panic("{e}") })
+}
+
+test "a save that's removed or emptied is put back at quitting, even with no turn made"
+    with scenarios {
+  scenarios.run(main.main, autostart: false, () => {
+    is_emptied = each(false, true)
+    for keys in ["\r{win}\x1b", ""] {
+      game = start_game()
+      expect press(game, keys).contains("★★ perfect peace  11 of 13")
+      if is_emptied { write_file("night", "") } else { remove("night") }
+      game.type_text("q")
+      expect game.wait_for_exit(1s) == 0 and complaint(game) is none
+    }
+
+    expect press(start_game(), "").contains("★★ perfect peace  11 of 13")
+  })
+}
+
+test "the usual save's folder is made again at the next turn" with scenarios {
+  scenarios.run(main.main, autostart: false, settings: [home], () => {
+    first = start_game("")
+    _ = press(first, "\r{win}")
+    remove(usual_folder)
+    expect not press(first, "xtb\r").contains("Not saved")
+    kill(first)
+
+    game = start_game("")
+    expect press(game, "").contains("★★ perfect peace  11 of 13")
+    expect press(game, "\ruu").contains("just like applause")
+  })
+}
+
+test "if the save can't be put back, quitting says that the game wasn't saved, and why"
+    with scenarios {
+  scenarios.run(main.main, autostart: false, () => {
+    write_file("saves/night", "")
+    game = start_game("--save saves/night")
+    _ = press(game, "\r{win}")
+    remove("saves")
+    is_replaced = each(false, true)
+    if is_replaced { write_file("saves/night", "hello") }
+    quit_from_chapter(game)
+
+    why = if is_replaced { "it isn't a save" } else { "no such file or folder" }
+    expect complaint(game) == "the game wasn't saved: saves/night: {why}"
+    expect main_host().edit_disk(disk => disk.is_folder("saves")) == is_replaced
+    if is_replaced { expect read_file("saves/night") == "hello" }
   })
 }
 
