@@ -257,6 +257,59 @@ test "if the save can't be put back, quitting says that the game wasn't saved, a
   })
 }
 
+type Mishap = untouched | removed | emptied | rolled_back | folder_removed | cut_short | replaced
+type Leaving = quit | ctrl_c | sigterm | sigint | sighup | sigquit
+
+fn leave(game: HostProcess, how: Leaving) {
+  match how {
+    :quit => quit_from_chapter(game)
+    :ctrl_c => game.type_text("\x03")
+    :sigterm => game.signal(:term)
+    :sigint => game.signal(:int)
+    :sighup => game.signal(:hup)
+    :sigquit => game.signal(:quit)
+  }
+
+  expect game.wait_for_exit(1s) is not none
+}
+
+test "however I leave, my whole game is in the save, or I'm told that it isn't" with scenarios {
+  set_time_limit(120s)
+  scenarios.run(main.main, autostart: false, settings: [home], () => {
+    is_usual = each(false, true)
+    folder: Path = if is_usual { usual_folder } else { "saves" }
+    file = "{folder.display()}/save"
+    write_file(file, short_save)
+    game = start_game(if is_usual { "" } else { "--save {file}" })
+
+    (before, after) = each(("", ""), ("tc\r", ""), ("", "tc\r"))
+    _ = press(game, "\r{before}")
+    mishap = each(Mishap.all)
+    match mishap {
+      :untouched => {}
+      :removed => remove("{folder}/save")
+      :emptied => write_file(file, "")
+      :rolled_back => write_file(file, save_format.no_moves)
+      :folder_removed => remove(folder)
+      :cut_short => write_file(file, short_save[..50])
+      :replaced => write_file(file, "hello")
+    }
+
+    left = read_file(file)
+    _ = press(game, after)
+    leave(game, each(Leaving.all))
+
+    if mishap is :cut_short | :replaced or (mishap is :folder_removed and not is_usual) {
+      expect complaint(game) is some(said) and said.starts_with("the game wasn't saved: ")
+      expect read_file(file) == left
+    } else {
+      longer = short_save.replace(".", "- Tuning Up: take the chord\n.")
+      expect read_file(file) == if "{before}{after}".is_empty() { short_save } else { longer }
+      expect complaint(game) is none
+    }
+  })
+}
+
 test "of two copies that start at once, just one plays" with scenarios {
   scenarios.run(main.main, autostart: false, () => {
     if each(false, true) { write_file("night", short_save) }
