@@ -19,6 +19,7 @@
 13. A file that the game refuses is never changed.
 14. Asking for a story hint changes nothing in my dreams, my journal or my save.
 15. Following story hints, and starting over when I'm told to or have won, finds every story in a chapter.
+16. When I quit, either my whole game is in the save, or I'm told that it isn't.
 
 ## Other rules
 - A command that makes sense in neither dream changes nothing and stirs nobody.
@@ -45,7 +46,8 @@
 - While the line is a suggestion, the key help leaves out `?` and `!`, to fit on 80 columns. The keys still work.
 - The journal lists the verbs and the nouns in the order that the chapter shows them.
 - A save that can be read but not written still opens, and a missing one that can't be made is a new game. "Not saved" shows from the first turn.
-- The usual save's folder is made at the start. The folder of a `--save` file has to be there already.
+- The usual save's folder is made at the start, and again whenever it's needed. The folder of a `--save` file is never made.
 - A power cut does no more harm than a kill, except during a new save's very first turn, when it can leave a file that's refused.
-- After a save fails, each command, undo and starting over tries again, and so does quitting. If that last try fails, the program says why on standard error, and exits as it would have.
-- A save that's removed or emptied during play is written again, whole. If another file takes its place, that's left alone and "Not saved" shows, unless it's an earlier copy of the same save.
+- After a save fails, each command, undo and starting over tries again, and so does leaving. If that last try fails, the program says why on standard error, and exits as it would have. It says that "the last turns weren't saved" only if it can still read earlier turns in the file, and otherwise that "the game wasn't saved".
+- Leaving writes nothing and says nothing if the file already has the whole game, or the game has no moves.
+- A save that's removed or emptied during play is written again, whole, at the next turn or on any way of leaving short of a forced kill. If another file takes its place, that's left alone and "Not saved" shows, unless it's an earlier copy of the same save.

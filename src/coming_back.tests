@@ -1,4 +1,5 @@
 // These tests run several copies of the real main on one simulated machine.
+import file_details
 import io
 import extra/tui
 import server/scenarios {
@@ -188,8 +189,18 @@ test "Not saved shows until a later save works, which has all that was missed" w
   })
 }
 
-test "quitting tries once more, and says so if that fails" with scenarios {
+test "quitting tries once more, and says how much is lost if that fails" with scenarios {
   scenarios.run(main.main, autostart: false, () => {
+    (earlier, whole, lost): (Text, Text, Str) = each(
+      ("", short_save, "the game wasn't saved: "),
+      (save_format.no_moves, short_save, "the game wasn't saved: "),
+      (
+        short_save,
+        short_save.replace(".", "- Tuning Up: take the bow\n."),
+        "the last turns weren't saved: ",
+      ),
+    )
+    write_file("night", earlier)
     game = start_game()
     set_disk_fault(:full)
     expect press(game, "\rtb\r").contains("Not saved")
@@ -197,8 +208,22 @@ test "quitting tries once more, and says so if that fails" with scenarios {
     has_room = each(false, true)
     if has_room { set_disk_fault(:ok) }
     quit_from_chapter(game)
-    expect read_file("night") == if has_room { short_save } else { "" }
-    expect game.terminal_output().contains("weren't saved") == not has_room
+    if has_room {
+      expect read_file("night") == whole and complaint(game) is none
+    } else {
+      expect read_file("night") == earlier
+      expect complaint(game) is some(said) and said.starts_with(lost)
+    }
+  })
+}
+
+test "quitting with nothing to lose is silent, even where nothing can be written" with scenarios {
+  scenarios.run(main.main, autostart: false, () => {
+    write_file("night", short_save)
+    main_host().run_function(() => file_details.chmod("night", 0o444) catch e { panic("{e}") })
+    game = start_game("--save {each("night", "nowhere/night")}")
+    game.type_text("q")
+    expect game.wait_for_exit(1s) == 0 and complaint(game) is none
   })
 }
 
@@ -250,8 +275,13 @@ test "if the save can't be put back, quitting says that the game wasn't saved, a
     if is_replaced { write_file("saves/night", "hello") }
     quit_from_chapter(game)
 
-    why = if is_replaced { "it isn't a save" } else { "no such file or folder" }
-    expect complaint(game) == "the game wasn't saved: saves/night: {why}"
+    why = if is_replaced {
+      "saves/night: it isn't a save"
+    } else {
+      `"saves/night": no such file or folder`
+    }
+
+    expect complaint(game) == "the game wasn't saved: {why}"
     expect main_host().edit_disk(disk => disk.is_folder("saves")) == is_replaced
     if is_replaced { expect read_file("saves/night") == "hello" }
   })
@@ -307,6 +337,31 @@ test "however I leave, my whole game is in the save, or I'm told that it isn't" 
       expect read_file(file) == if "{before}{after}".is_empty() { short_save } else { longer }
       expect complaint(game) is none
     }
+  })
+}
+
+test "a signal doesn't stop a slow save from being put back" with scenarios {
+  scenarios.run(main.main, autostart: false, () => {
+    write_file("night", short_save)
+    game = start_game()
+    remove("night")
+    set_disk_fault(:slow(1s))
+    _ = press(game, "\x03")
+    game.signal(each(:int, :term, :hup, :quit))
+    expect game.wait_for_exit(60s) == 130 and read_file("night") == short_save
+  })
+}
+
+test "if a second copy has begun a game in a removed save's place, the first says so"
+    with scenarios {
+  scenarios.run(main.main, autostart: false, () => {
+    write_file("night", short_save)
+    first = start_game()
+    remove("night")
+    _ = start_game()
+    first.type_text("q")
+    expect first.wait_for_exit(1s) == 0 and read_file("night") == ""
+    expect complaint(first) is some(said) and said.starts_with("the game wasn't saved: ")
   })
 }
 

@@ -5,6 +5,7 @@ import cli
 import io
 import screen_io { ScreenIo }
 import settings
+import sockets
 import terminal
 import extra/term_ui as ui
 import ./app { App }
@@ -47,26 +48,44 @@ fn try_to_write(edit save: SaveFile) -> Bool {
   true
 }
 
-fn usual_save() -> Path {
-  folder = settings.path("XDG_STATE_HOME/two-sleepers")
+// A save that lacks nothing isn't written, so one that may only be read brings no warning.
+fn save_before_leaving(edit save: SaveFile, is_saved: Bool) {
+  if is_saved and save.loss() is :nothing { return }
+  save.write() catch e {
+    lost: LogLine = if save.loss() is :last_turns {
+      "the last turns weren't"
+    } else {
+      "the game wasn't"
+    }
+
+    Log.line(match e {
+      Refusal(why) => "two-sleepers: {lost} saved: {save.path}: {why}"
+      io.Error(failure) => "two-sleepers: {lost} saved: {failure}"
+    })
+  }
+}
+
+fn usual_folder() -> Path {
+  settings.path("XDG_STATE_HOME/two-sleepers")
     else settings.path("LOCALAPPDATA/two-sleepers")
     else settings.path("HOME/.local/state/two-sleepers")
     else fail settings.invalid("HOME", "it isn't set, so name a file with --save")
-
-  // Without its folder the game still starts, and its first turn shows "Not saved".
-  io.make_folders(folder) catch _ {}
-  "{folder}/save"
 }
 
 pub fn main() -> u8 {
+  // However the screen ends, even by failing, the save is looked at once more.
+  claim after run_on_screen returned _ { save_before_leaving called }
+  claim after run_on_screen failed _ { save_before_leaving called }
+
   options = cli.read<Options>("two-sleepers") catch e { return cli.report(e) }
-  path = if options.save is some(file) {
-    file.path()
+  (path, own_folder): (Path, Path?) = if options.save is some(file) {
+    (file.path(), none)
   } else {
-    usual_save() catch e { return io.report(1, "two-sleepers: {e}") }
+    folder = usual_folder() catch e { return io.report(1, "two-sleepers: {e}") }
+    ("{folder}/save", folder)
   }
 
-  (opened, entries) = save_file.open(path, book.chapters) catch e {
+  (opened, entries) = save_file.open(path, book.chapters, own_folder) catch e {
     return io.report(1, match e {
       Refusal(why) => "two-sleepers: {path}: {why}"
       io.Error { reason: :busy, .. } => "two-sleepers: {path}: it's in use by another copy"
@@ -75,14 +94,19 @@ pub fn main() -> u8 {
   }
 
   var app = App.resume(book.chapters, entries), save = opened
-  ending = run_on_screen(edit app, edit save) catch e {
-    return io.report(1, "two-sleepers: can't use the terminal: {e}")
+  exit_code = exit_code_for(run_on_screen(edit app, edit save)) catch e {
+    io.report(1, "two-sleepers: can't use the terminal: {e}")
   }
 
-  if not app.is_saved {
-    save.write() catch e { Log.line("two-sleepers: the last turns weren't saved: {e}") }
-  }
+  // A second Ctrl-C or hang-up mustn't stop the save from being put back.
+  sockets.ignore_signals(
+    [:int, :term, :hup, :quit],
+    () => save_before_leaving(edit save, app.is_saved),
+  )
+  exit_code
+}
 
+fn exit_code_for(ending: ui.Ending) -> u8 {
   match ending {
     :quit => 0
     :interrupted => 130  // as a shell reports Ctrl-C

@@ -8,7 +8,9 @@ import ./night { Chapter }
 import ./save_format
 
 pub type SaveFile {
-  path: Path,
+  pub readonly path: Path,
+  // The folder to make when the file is missing. One that the player chose isn't ours to make.
+  own_folder: Path?,
   // This is none until there's a file to lock.
   locked: io.File?,
   // All that the file should hold, even while it can't be written.
@@ -16,7 +18,12 @@ pub type SaveFile {
 }
 
 // Fails with `busy` if another copy has the file. A missing one is made empty, to be locked.
-pub fn open(path: Path, chapters: [Chapter]) -> (SaveFile, List<Entry>) {
+pub fn open(path: Path, chapters: [Chapter], own_folder: Path? = none) -> (SaveFile, List<Entry>) {
+  // Without its folder the game still starts, and its first turn shows "Not saved".
+  if own_folder is some(folder) {
+    io.make_folders(folder) catch _ {}
+  }
+
   locked = open_or_make(path)
   var contents = List<u8>()
   if locked is some(file) {
@@ -25,15 +32,19 @@ pub fn open(path: Path, chapters: [Chapter]) -> (SaveFile, List<Entry>) {
   }
 
   entries = save_format.entries(chapters, contents)
-  (SaveFile { path, locked, text: save_format.finished_part(contents) }, entries)
+  (SaveFile { path, own_folder, locked, text: save_format.finished_part(contents) }, entries)
+}
+
+// Fails if something other than a file is there. Reading a pipe could wait forever.
+fn check_kind(path: Path) {
+  if io.stat(path) is some(found) and found.kind is not :file {
+    fail io.error(path, if found.kind is :folder { :is_folder } else { :not_file })
+  }
 }
 
 // The game can be played without writing, so that failure is left for the first turn to report.
 fn open_or_make(path: Path) -> io.File? {
-  if io.stat(path) is some(found) and found.kind is not :file {
-    fail io.error(path, if found.kind is :folder { :is_folder } else { :not_file })
-  }
-
+  check_kind(path)
   io.open_to_write(path) catch _ {
     // Unlike `io.open`, this can lock a file that may only be read.
     match Disk.open(:path(path), :manage, :default) {
@@ -46,10 +57,34 @@ fn open_or_make(path: Path) -> io.File? {
 
 pub fn SaveFile.add(edit self, title: Str, move: Move) { save_format.add(edit @text, title, move) }
 
+pub type Loss = nothing | last_turns | whole_game
+
+// Returns what the next run would lack, if the file were left as it is now.
+pub fn SaveFile.loss(self) -> Loss {
+  if @text == save_format.no_moves.bytes { return :nothing }
+  check_kind(@path) catch _ { return :whole_game }
+  contents = io.open(@path).read_all() catch _ { return :whole_game }
+  found = save_format.finished_part(contents) catch _ { return :whole_game }
+  if found == @text { return :nothing }
+  if found != save_format.no_moves.bytes and @carries_on_from(found) {
+    :last_turns
+  } else {
+    :whole_game
+  }
+}
+
+// `earlier` is a whole save, whose full stop may since have become a dash.
+fn SaveFile.carries_on_from(self, earlier: [u8]) -> Bool {
+  @text.starts_with(earlier[..earlier.size - 1])
+}
+
 // Writes whatever the file lacks. It's opened and read afresh, since it may have been removed,
 // replaced or protected, or an earlier write may have stopped partway.
 pub fn SaveFile.write(edit self) {
-  file = io.open_to_write(@path, create: not io.exists(@path))
+  check_kind(@path)
+  is_missing = not io.exists(@path)
+  if is_missing and @own_folder is some(folder) { io.make_folders(folder) }
+  file = io.open_to_write(@path, create: is_missing)
   if @locked is some(held) and held.stat().is_same_file(file.stat()) { return @catch_up(file) }
 
   file.lock(wait: 0s)
@@ -60,9 +95,7 @@ pub fn SaveFile.write(edit self) {
 fn SaveFile.catch_up(self, file: io.File) {
   contents = file.read_all()
   end = save_format.finished_part(contents).size
-  if not contents.is_empty() and not @text.starts_with(contents[..end - 1]) {
-    fail file.error(:changed)
-  }
+  if not contents.is_empty() and not @carries_on_from(contents[..end]) { fail file.error(:changed) }
 
   {
     if contents.is_empty() { write_and_sync(file, 0, save_format.no_moves) }

@@ -1,5 +1,6 @@
 // Types into the built program, PROGRAM, on a terminal of its own, and checks what it draws.
 import exec
+import file_details
 import io
 import net
 import settings
@@ -87,6 +88,29 @@ fn play_and_kill(steps: [(Str, Str)]) {
   _ = exec.wait_for_end(child)
 }
 
+// Sends SIGTERM to a new run after the mishap, and waits for it to say `complaint` and end.
+fn stop_after<E>(complaint: Str, mishap: fn() fails E) {
+  child = start()
+  terminal = Exec.stream(child, :input) else panic("it has no terminal")
+  var screen = tui.Pane.new(80, 24, 0)
+  wait_for(terminal, edit screen, "Two Sleepers")
+  mishap()
+  _ = Exec.signal(child, :term, false)
+  wait_for(terminal, edit screen, complaint)
+  _ = exec.wait_for_end(child)
+}
+
+fn check_removed_save() {
+  before = io.read("night")
+  stop_after("", () => io.remove("night"))
+  if io.read("night") != before { panic("the save wasn't put back whole") }
+
+  stop_after("the game wasn't saved", () => {
+    io.remove("night")
+    file_details.make_pipe("night", 0o600)
+  })
+}
+
 fn main() {
   play_and_quit()
   play_and_kill([("", "★★ perfect peace"), ("\r", "There is only one dream now")])
@@ -101,4 +125,5 @@ fn main() {
   until_stuck = "!\r\x1b\r".repeat(20)
   story_hints = "\r{"{until_stuck}x".repeat(4)}!"
   play_and_kill([("", "6 of 29"), (story_hints, "You have found every story here.")])
+  check_removed_save()
 }
