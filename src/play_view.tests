@@ -207,6 +207,17 @@ test "digits and punctuation are ignored" {
   expect screen_after("7take the bow.") == screen_after("take the bow")
 }
 
+test "! and ? after a command are punctuation" {
+  line = each("strike the pitch!", "strike the pitch?", "strike pitch ?!", "sp!")
+  screen = screen_after("{line}\r")
+  expect screen.contains("You whisper, “strike the pitch.”") and screen.count("fast asleep") == 2
+}
+
+test "! still asks after part of a command, but not once a typed noun finishes its suggestion" {
+  expect prompt_after("strike the!").starts_with("> take the bow   ")
+  expect screen_after("strike the!\x7fchord!\r").contains("You whisper, “take the chord.”")
+}
+
 test "u and x are letters, unless nothing has been typed" {
   key = each("u", "x", "U", "X")
   expect prompt_after("tb\rt{key}").starts_with("> t{key} ")
