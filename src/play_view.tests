@@ -112,6 +112,26 @@ test "a line with typos says the command that it spells, or else says nothing" (
   expect game_after("?\r{line}\r", chapter) == expected
 }
 
+const marks = "!\"#$%&'()*+,-./:;<=>?@[\\]^_`\{|}~¡¿…”！ ".char_list()
+
+test "a whole command is said, whatever punctuation follows it" (
+  number: u8,
+  choice: u16,
+  start: u8,
+) {
+  set_time_limit(120s)
+  chapter = book.chapters[number % book.chapters.size]
+  spellings = model.spellings(chapter)
+  (line, command) = spellings[choice % spellings.size]
+  var expected = game_after("?\r", chapter)
+  expected.say(command)
+
+  // Every mark is typed, and any of them may come first.
+  first = start % marks.size
+  punctuation = (marks[first..] + marks[..first]).map(mark => "{mark}").join("")
+  expect game_after("?\r{line}{punctuation}\r", chapter) == expected
+}
+
 // Returns keys that play a chapter until it ends that way.
 fn keys_to(ending: Outcome, chapter: Chapter) -> Text {
   nodes = model.reachable(chapter)
