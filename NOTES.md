@@ -20,6 +20,7 @@
 14. Asking for a story hint changes nothing in my dreams, my journal or my save.
 15. Following story hints, and starting over when I'm told to or have won, finds every story in a chapter.
 16. When I quit, either my whole game is in the save, or I'm told that it isn't.
+17. Typing a whole command and pressing Enter during play says that command, whatever punctuation follows it.
 
 ## Other rules
 - A command that makes sense in neither dream changes nothing and stirs nobody.
@@ -44,6 +45,7 @@
 - `!` does nothing once the chapter has ended, in the journal, or in the list.
 - A line that's too long hides the prompt's advice, and then shows just its end, beside any notice or reminder.
 - While the line is a suggestion, the key help leaves out `?` and `!`, to fit on 80 columns. The keys still work.
+- During play, when the line makes a command and any of it was typed, `?` and `!` are ignored like other punctuation, and the key help leaves them out.
 - The journal lists the verbs and the nouns in the order that the chapter shows them.
 - A save that can be read but not written still opens, and a missing one that can't be made is a new game. "Not saved" shows from the first turn.
 - The usual save's folder is made at the start, and again whenever it's needed. The folder of a `--save` file is never made.

@@ -39,6 +39,18 @@ fn handle_keys(edit play: Play) {
   if is_shortcut_pressed(play, 'u', help: "undo") { play.undo() }
   if is_shortcut_pressed(play, 'x', help: "start over") { play.start_over() }
 
+  // After a command, ? and ! are just punctuation.
+  if not play.has_typed_command() { handle_hint_keys(edit play) }
+
+  ui.on_event(event => {
+    :key(:char(key), :plain) = event else return false
+    if key != ' ' and not unicode.is_letter(key) { return false }
+    play.type_key(key)
+    true
+  })
+}
+
+fn handle_hint_keys(edit play: Play) {
   // With a suggestion showing every key works, and there isn't room to list them all.
   has_room = play.draft.is_empty() or play.draft.has_typing()
   (hint, story) = if has_room { ("hint", "story") } else { ("", "") }
@@ -47,13 +59,6 @@ fn handle_keys(edit play: Play) {
   }
 
   if play.has_prompt() and ui.is_pressed(:char('!'), help: story) { play.ask_for_story_hint() }
-
-  ui.on_event(event => {
-    :key(:char(key), :plain) = event else return false
-    if key != ' ' and not unicode.is_letter(key) { return false }
-    play.type_key(key)
-    true
-  })
 }
 
 fn is_shortcut_pressed(play: Play, key: Char, help: Str) -> Bool {

@@ -75,10 +75,15 @@ test "! is ignored in the journal, and then replaces the line that was typed" {
 }
 
 test "the key help has ! wherever it has ?, until the chapter ends" {
-  expect key_help_after(each("", "t", "!\x7fc", "sb\rsb\r?")).contains("? hint  ! story")
+  expect key_help_after(each("", "t", "!\x7fch", "sb\rsb\r?")).contains("? hint  ! story")
   expect not key_help_after(each("!", "?", "!\x7f", solution)).contains("!")
   expect key_help_after("sb\rsb\rsb\r")
     == "u undo  x start over  ? hint  tab journal  escape chapters"
+}
+
+test "the key help leaves out ? and ! after a command that was typed, even in part" {
+  expect key_help_after(each("sp", "strike the pitch", "!\x7fc"))
+    == "enter say  backspace erase  tab journal  escape chapters"
 }
 
 test "a win can be undone or started over, and its stars stay" {
