@@ -365,6 +365,25 @@ test "if a second copy has begun a game in a removed save's place, the first say
   })
 }
 
+test "a word that's typed after a win shows, and leaves the win and the save alone" with scenarios {
+  scenarios.run(main.main, autostart: false, () => {
+    game = start_game()
+    _ = press(game, "\r{win}")
+    before = read_file("night")
+    word = each("next", "exit", "quit")
+    screen = press(game, word)
+    expect read_file("night") == before
+    expect screen.contains("The sea hushes") and screen.contains("breathe out at the same time.")
+    expect screen.contains("★★ 1 stir. There's no quieter way.   > {word}")
+
+    expect press(game, "\r").contains("Clearing the Bar ·")
+    back = press(game, "\x1b\x1b[A\r")
+    expect back.contains("just like applause") and not back.contains(word)
+    undone = press(game, "u")
+    expect undone.contains("“strike the chord.”") and undone.contains("> …")
+  })
+}
+
 test "of two copies that start at once, just one plays" with scenarios {
   scenarios.run(main.main, autostart: false, () => {
     if each(false, true) { write_file("night", short_save) }

@@ -86,6 +86,23 @@ test "the key help leaves out ? and ! after a command that was typed, even in pa
     == "enter say  backspace erase  tab journal  escape chapters"
 }
 
+test "after a waking, u is a letter until what was typed is gone" {
+  typed = "sb\rsb\rsb\rzu"
+  screen = screen_after("\r{typed}")
+  expect screen.contains("Ivo sits up in the dark") and screen.contains("> zu")
+  expect key_help_after(typed) == "backspace erase  ? hint  tab journal  escape chapters"
+
+  undone = screen_after("\r{typed}{each("\x7f\x7f", "\r")}u")
+  expect undone == screen_after("\rsb\rsb\r") and undone.contains("●●○")
+}
+
+test "after a win, the key help has Backspace in place of u and x while something is typed" {
+  expect key_help_after("{solution}n")
+    == "enter go on  backspace erase  tab journal  escape chapters"
+  expect key_help_after("{solution}n\x7f")
+    == "enter go on  u undo  x start over  tab journal  escape chapters"
+}
+
 test "a win can be undone or started over, and its stars stay" {
   after = each("u", "x", "xsb\rsb\rsb\r")
   expect not screen_after("\r{solution}{after}").contains("just like applause")
