@@ -165,6 +165,31 @@ test "after an ending, u and x work unless they go on with a word" {
   expect game_after("{ended}{stray}sp\x7found", organ.chapter) == game_after(ended, organ.chapter)
 }
 
+const letters = "abcdefghijklmnopqrstuvwxyzUXé語 ".char_list()
+
+type Choices = List<u8> where it.size <= 30
+
+fn drawn_from(keys: [Char], choices: Choices) -> Text {
+  choices.map(choice => "{keys[choice % keys.size]}").join("")
+}
+
+// These keys lead at least a turn into the first chapter, so an undo or a fresh start would show.
+table tuning_keys(outcome: Outcome) -> Str {
+  :dreaming => "tb\r"
+  :at_peace => "tb\rtc\rsp\rtp\rsc\rtb\r"
+  :woken    => "sb\rsb\rsb\r"
+}
+
+test "a letter that follows another only adds to the line, which shows" (
+  outcome: Outcome,
+  choices: Choices,
+) {
+  set_time_limit(120s)
+  (keys, line) = (tuning_keys(outcome), "n{drawn_from(letters, choices)}ux")
+  expect game_after("{keys}{line}", tuning.chapter) == game_after(keys, tuning.chapter)
+  expect prompt_after("{keys}{line}").contains(line.last_bytes(30))
+}
+
 test "Backspace erases a letter or a space" {
   expect screen_after("tb\x7f") == screen_after("t")
   expect screen_after("take é\x7f\x7f") == screen_after("take")
