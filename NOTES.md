@@ -27,7 +27,7 @@
 - A dream that's at peace goes on listening, so both endings have to hold at the same moment.
 - A sleeper never settles again, except by undo or starting over. In the last chapter, both begin one step from deep sleep.
 - If a command brings peace and wakes someone too, the chapter is lost.
-- Once a chapter has ended, either way, it takes no more commands, and typing isn't shown. There `u` and `x` work whatever was typed, unless they go on with one of the chapter's words, as the u in "sound" does.
+- Once a chapter has ended, either way, it takes no more commands. `u` and `x` work only when nothing is typed, as during play. What's typed shows on the ending's last row, after the stars or any notice, and the key help has Backspace in place of `u` and `x`. Enter empties the line, and after a win goes on.
 - Every command that's said is one turn to undo, even if it made sense in neither dream. So is starting over, except at the opening, where it does nothing.
 - If several meanings of a command fit a dream, the first that's written is used.
 - "Not while…" names one thing that's in the way, though there may be others. It's taken from the meaning that comes nearest to fitting, of those that could still happen if there are any.

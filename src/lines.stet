@@ -92,19 +92,3 @@ fn with_noun(chapter: Chapter, verb: Verb, word: Str) -> Parsed {
 fn stands_for(word: Str, whole: Str) -> Bool {
   word == whole or (word.size == 1 and whole.starts_with(word))
 }
-
-// Returns true if `key` would be the next letter of a word that's begun at the end of the line.
-pub fn continues_word(chapter: Chapter, line: Str, key: Char) -> Bool {
-  longer = "{line}{key}".lower_ascii()
-  chapter.verbs.any(verb => ends_within(longer, verb.name))
-    or chapter.nouns()
-      .any(noun => ends_within(longer, noun.name) or ends_within(longer, noun.aboard))
-}
-
-fn ends_within(line: Str, word: Str) -> Bool {
-  for size in 2..=word.size {
-    if line.ends_with(word[..size]) { return true }
-  }
-
-  false
-}

@@ -52,18 +52,12 @@ pub fn Play.reminder(self) -> Effect? {
   @journal.last_time(@game.now.night, command)
 }
 
-// After an ending the line is still kept, but it's neither shown nor said.
+// After an ending a line can still be typed, but it isn't said.
 pub fn Play.has_prompt(self) -> Bool { @game.outcome() is :dreaming }
 
 // Returns true if Enter would say a command, and the player typed at least part of it.
 pub fn Play.has_typed_command(self) -> Bool {
   @has_prompt() and @draft.has_typing() and @parsed() is :command(_)
-}
-
-// Returns true if u or x belongs in the line, and so isn't a shortcut. A line that can't be seen
-// takes one only inside a word, such as "sound", so that a stray key doesn't stop undo working.
-pub fn Play.takes_as_letter(self, key: Char) -> Bool {
-  @draft.has_typing() and (@has_prompt() or lines.continues_word(@game.chapter, @draft.line(), key))
 }
 
 // `key` is a letter or a space.

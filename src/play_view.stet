@@ -25,7 +25,7 @@ pub fn show(edit play: Play, is_saved: Bool = true) {
   )
   ui.column(height: :fixed(3), padding: (1, 0), () => match play.game.outcome() {
     :dreaming => show_words(play)
-    :at_peace => show_ending(play.game)
+    :at_peace => show_ending(play)
     :woken => show_waking(play)
   })
 
@@ -33,9 +33,9 @@ pub fn show(edit play: Play, is_saved: Bool = true) {
 }
 
 fn handle_keys(edit play: Play) {
-  (say, erase) = if play.has_prompt() { ("say", "erase") } else { ("", "") }
+  say = if play.has_prompt() { "say" } else { "" }
   if not play.draft.is_empty() and ui.is_pressed(:enter, help: say) { play.say() }
-  if not play.draft.is_empty() and is_backspace_pressed(help: erase) { play.erase() }
+  if not play.draft.is_empty() and is_backspace_pressed(help: "erase") { play.erase() }
   if is_shortcut_pressed(play, 'u', help: "undo") { play.undo() }
   if is_shortcut_pressed(play, 'x', help: "start over") { play.start_over() }
 
@@ -62,7 +62,7 @@ fn handle_hint_keys(edit play: Play) {
 }
 
 fn is_shortcut_pressed(play: Play, key: Char, help: Str) -> Bool {
-  if play.takes_as_letter(key) { return false }
+  if play.draft.has_typing() { return false }
   ui.is_pressed(:char(key), help: help) or ui.is_pressed(:char(key.upper_ascii()))
 }
 
@@ -122,7 +122,7 @@ fn show_prompt(play: Play, parsed: Parsed) {
   reserved = if beside.is_empty() { 0 } else { prompt_gap + unicode.display_width(beside) }
 
   ui.with_size(height: :fixed(1), (columns, _) => ui.row(gap: prompt_gap, () => {
-    line = "> {unicode.truncate_start(shown_line(play, parsed), columns - "> ".size - reserved)}"
+    line = prompted(shown_line(play, parsed), columns - reserved)
     ui.label(line, Style { bold: true })
     if not play.notice.is_empty() {
       show_notice(play)
@@ -132,6 +132,11 @@ fn show_prompt(play: Play, parsed: Parsed) {
       ui.label(advice(parsed), muted)
     }
   }))
+}
+
+// Returns the prompt's mark, and as much of the line's end as fits.
+fn prompted(line: Str, columns: Int) -> Text {
+  "> {unicode.truncate_start(line, columns - "> ".size)}"
 }
 
 fn describe(effect: Effect) -> Text {
@@ -162,13 +167,20 @@ fn advice(parsed: Parsed) -> Str {
 
 fn show_notice(play: Play) { ui.label(play.notice, Style { color: :magenta, bold: true }) }
 
-fn show_ending(game: Game) {
-  ui.text(game.chapter.ending, Style { color: :green })
+fn show_ending(play: Play) {
+  ui.text(play.game.chapter.ending, Style { color: :green })
+  ui.row(gap: prompt_gap, () => {
+    ui.label(rating(play.game))
+    show_typing(play)
+  })
+}
+
+fn rating(game: Game) -> Text {
   stirs = game.stirs().with_noun("stir", "stirs")
   if game.is_quietest() {
-    ui.label("★★ {stirs}. There's no quieter way.")
+    "★★ {stirs}. There's no quieter way."
   } else {
-    ui.label("★ {stirs}. It can be done with {game.chapter.fewest_stirs}.")
+    "★ {stirs}. It can be done with {game.chapter.fewest_stirs}."
   }
 }
 
@@ -178,5 +190,16 @@ fn show_waking(play: Play) {
     "{side.sleeper_name} sits up in the dark, and both dreams come apart. But words can be unsaid here: press u.",
     Style { color: :red },
   )
-  show_notice(play)
+  ui.row(gap: prompt_gap, () => {
+    if not play.notice.is_empty() { show_notice(play) }
+    show_typing(play)
+  })
+}
+
+// An ending leaves no row free, so the line takes what's left of its last one.
+fn show_typing(play: Play) {
+  if not play.draft.has_typing() { return }
+  ui.with_size(height: :fixed(1), (columns, _) => {
+    ui.label(prompted(play.draft.line(), columns), Style { bold: true })
+  })
 }

@@ -155,14 +155,30 @@ test "a command that's typed after a chapter has ended changes nothing" {
   }
 }
 
-test "after an ending, u and x work unless they go on with a word" {
+test "after an ending, u and x work only when nothing is typed" {
   ended = keys_to(each(Outcome.woken, :at_peace), organ.chapter)
-  stray = each("z", "tb", "sound", "so ", "so\r", "so\x7f")
   key = each("u", "x")
-  expect screen_after("{ended}?{stray}", organ.chapter) == screen_after("{ended}?", organ.chapter)
-  expect screen_after("{ended}{stray}{key}", organ.chapter)
-    == screen_after("{ended}{key}", organ.chapter)
-  expect game_after("{ended}{stray}sp\x7found", organ.chapter) == game_after(ended, organ.chapter)
+  for untyped in [" ", "7", "so\r", "so\x7f\x7f"] {
+    expect screen_after("{ended}{untyped}{key}", organ.chapter)
+      == screen_after("{ended}{key}", organ.chapter)
+  }
+
+  for typed in ["z", "tb", "sound", "so ", "so\x7f", "sp\x7found"] {
+    expect game_after("{ended}{typed}{key}", organ.chapter) == game_after(ended, organ.chapter)
+  }
+}
+
+test "a line shows its end beside every ending, and hides nothing" {
+  set_time_limit(120s)
+  chapter = book.chapters[each(0..book.chapters.size)]
+  ended = keys_to(each(Outcome.woken, :at_peace), chapter)
+  for keys in [ended, "{ended}?"] {
+    before = screen_after(keys, chapter)
+    for start in ["", "a".repeat(100), "語".repeat(100)] {
+      after = screen_after("{keys}{start}end", chapter)
+      expect after.starts_with(before.trim_end()) and after.trim_end().ends_with("end")
+    }
+  }
 }
 
 const letters = "abcdefghijklmnopqrstuvwxyzUXé語 ".char_list()

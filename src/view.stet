@@ -32,7 +32,11 @@ pub fn show(edit app: App) {
 
 fn show_chapter(edit app: App) {
   is_won = app.plays[app.selected].game.outcome() is :at_peace
-  if is_won and ui.is_pressed(:enter, help: "go on") { app.go_on() }
+  if is_won and ui.is_pressed(:enter, help: "go on") {
+    app.plays[app.selected].say()  // After an ending, this only empties the line.
+    app.go_on()
+  }
+
   play_view.show(edit app.plays[app.selected], app.is_saved)
 
   if ui.is_pressed(:tab, help: "journal") { app.screen = :journal }

@@ -54,7 +54,7 @@ test "the list says when someone has woken, until that's undone" {
 test "a chapter that has ended takes no more words, and only a win goes on" {
   woken = "\rsb\rsb\rsb\r"
   expect screen_after("{woken}tb\r") == screen_after(woken)
-  expect screen_after("\r{solution}tb?") == screen_after("\r{solution}")
+  expect screen_after("\r{solution}tb?\x7f\x7f") == screen_after("\r{solution}")
 }
 
 test "! does nothing in the list" {
