@@ -210,6 +210,21 @@ test "after any keys, the moves bring back every chapter's game, stars and journ
   }
 }
 
+// Returns the text as a terminal sends it when it's pasted.
+fn pasted(text: Str) -> Text { "\x1b[200~{text}\x1b[201~" }
+
+test "a paste fills the line, and says nothing until Enter" {
+  var app = App(book.chapters), session = ui.Session.new((80, 24))
+  waiting = press(edit session, edit app, "\x1b[F\x1b[A\rrw\r{pasted("raise the key!\n")}")
+  expect waiting.contains("> raise the key") and waiting.contains("“raise the wind.”")
+  expect press(edit session, edit app, "\r").contains("“raise the key.”")
+
+  screen = press(edit session, edit app, pasted("undo?\tx"))
+  expect screen.contains("> undo x   ") and screen.contains("“raise the key.”")
+  _ = press(edit session, edit app, "\x1b{pasted("q\n")}")
+  expect app.screen == :contents and not session.has_quit()
+}
+
 // Terminals send each of these keys in two ways.
 table TwoWayKey | usual: Str | other: Str {
   backspace     | "\x7f"     | "\x08"
