@@ -225,6 +225,57 @@ test "a paste fills the line, and says nothing until Enter" {
   expect app.screen == :contents and not session.has_quit()
 }
 
+// Each is a piece of a paste, and the typing that it counts as.
+const pieces: List<(Text, Text)> = [
+  ("tb", "tb"),
+  ("Strike", "Strike"),
+  ("pitch", "pitch"),
+  ("é語", "é語"),
+  ("u", "u"),
+  ("X", "X"),
+  ("q", "q"),
+  (" ", " "),
+  ("\t", " "),
+  ("\n", " "),
+  ("\r\n", " "),
+  ("\r.", " "),
+  ("\u{a0}", " "),
+  ("?", ""),
+  ("!", ""),
+  ("7", ""),
+  ("\x7f\x08", ""),
+  ("\x1b\x03\x1a", ""),
+]
+
+// These lead to the list, the journal, each kind of line and both endings.
+const places: List<Text> = [
+  "",
+  "\rtb\r\t",
+  "\rtb\r",
+  "\rtb\rs",
+  "\rtb\rz\r",
+  "\rtb\r?",
+  "\rtb\r?\x7f",
+  "\rsb\rsb\rsb\r?",
+  "\r{solution}",
+]
+
+test "on any screen, a paste does nothing but add its letters and spaces to the line" (
+  choices: Choices,
+) {
+  set_time_limit(120s)
+  chosen = choices.map(choice => pieces[choice % pieces.size])
+  var app = App([book.chapters[0]]), session = ui.Session.new((80, 24))
+  _ = press(edit session, edit app, each(places))
+  var expected = copy app
+  if app.screen is :chapter {
+    for key in chosen.map(piece => piece.1).join("").chars { expected.plays[0].type_key(key) }
+  }
+
+  _ = press(edit session, edit app, pasted(chosen.map(piece => piece.0).join("")))
+  expect app == expected and not session.has_quit()
+}
+
 // Terminals send each of these keys in two ways.
 table TwoWayKey | usual: Str | other: Str {
   backspace     | "\x7f"     | "\x08"
