@@ -21,6 +21,7 @@
 15. Following story hints, and starting over when I'm told to or have won, finds every story in a chapter.
 16. When I quit, either my whole game is in the save, or I'm told that it isn't.
 17. Typing a whole command and pressing Enter during play says that command, whatever punctuation follows it.
+18. No paste, and no letter typed after another in the line, ever says a command, undoes a turn or starts over.
 
 ## Other rules
 - A command that makes sense in neither dream changes nothing and stirs nobody.
@@ -38,6 +39,7 @@
 - Quitting doesn't ask first.
 - A panic ends the program, and the turns before it stay saved.
 - The line takes letters of any alphabet, and spaces. Digits and punctuation are ignored, and so is a space when nothing has been typed.
+- In a paste, CR LF counts as one space, and so does each other kind of white space, such as a no-break space.
 - Enter does nothing on an empty line. On any other line that isn't a command, its notice is about the first word at fault.
 - A suggestion replaces the line, and doesn't count as typed. A letter typed over all of it begins a new line. Backspace erases its noun and then its verb, and in between another noun can be typed. A hint that has no command to suggest empties the line.
 - A suggestion's reminder replaces "Try this. Press Enter to say it.", for both `?` and `!`.

@@ -66,6 +66,16 @@ pub fn Play.type_key(edit self, key: Char) {
   if @has_prompt() and @draft.has_typing() { @notice.clear() }
 }
 
+// Each line break or tab counts as a space, and whatever else isn't a letter is dropped.
+pub fn Play.paste(edit self, text: Str) {
+  // A paste never says a command, undoes a turn or starts over.
+  claim identical(self, Play { ..old self, draft: @draft, notice: @notice })
+
+  for key in text.replace("\r\n", "\n").chars {
+    if key.is_space() { @type_key(' ') } else if unicode.is_letter(key) { @type_key(key) }
+  }
+}
+
 pub fn Play.erase(edit self) {
   @draft.erase()
   if @has_prompt() { @notice.clear() }
@@ -165,6 +175,7 @@ pub fn Play.take_new_moves(edit self) -> List<Move> { replace(edit @new_moves, [
 
 pub type Action =
   | type_key(Char)
+  | paste(Text)
   | erase
   | say
   | undo
@@ -185,6 +196,7 @@ pub fn moves_restore_everything(chapter: Chapter, actions: [Action]) -> Bool {
 
     match action {
       :type_key(key) => played.type_key(key)
+      :paste(text) => played.paste(text)
       :erase => played.erase()
       :say => played.say()
       :undo => played.undo()

@@ -43,9 +43,12 @@ fn handle_keys(edit play: Play) {
   if not play.has_typed_command() { handle_hint_keys(edit play) }
 
   ui.on_event(event => {
-    :key(:char(key), :plain) = event else return false
-    if key != ' ' and not unicode.is_letter(key) { return false }
-    play.type_key(key)
+    match event {
+      :key(:char(key), :plain) if key == ' ' or unicode.is_letter(key) => play.type_key(key)
+      :paste(text) => play.paste(text)
+      else => return false
+    }
+
     true
   })
 }

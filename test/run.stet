@@ -48,6 +48,8 @@ fn play_and_quit() {
   wait_for(terminal, edit screen, "picks up the bow")
   terminal.add("Strike{" ".repeat(500)}the pitch\r".bytes)
   wait_for(terminal, edit screen, "You whisper, “strike the pitch.”")
+  terminal.add("\x1b[200~{"undo it!\n".repeat(100_000)}end\x1b[201~".bytes)
+  wait_for(terminal, edit screen, "undo it undo it end")
 
   // This plays the last and longest chapter by its hints.
   terminal.add("\x1b".bytes)
