@@ -132,6 +132,7 @@ const short_save = "Two Sleepers, One Dream: save format 1\n- Tuning Up: take th
 test "a file that's refused is named, with the reason, and left as it was" with scenarios {
   (contents, reason): (Text, Str) = each(
     ("hello", "it isn't a save"),
+    ("{short_save}\nhello", "it isn't a save"),
     ("{short_save[..short_save.size / 2]}", "it's cut short"),
     (short_save.replace("Tuning Up", "Encore"), "it has a chapter that the game lacks, Encore"),
     (
@@ -381,6 +382,22 @@ test "a word that's typed after a win shows, and leaves the win and the save alo
     expect back.contains("just like applause") and not back.contains(word)
     undone = press(game, "u")
     expect undone.contains("“strike the chord.”") and undone.contains("> …")
+  })
+}
+
+test "a save with line ends added opens, and goes on saving" with scenarios {
+  scenarios.run(main.main, autostart: false, () => {
+    first = start_game()
+    _ = press(first, "\r{win}")
+    quit_from_chapter(first)
+    saved = read_file("night") else panic("the win was saved")
+    write_file("night", "{saved}{each("\n", "\r\n", "\n\n")}")
+
+    game = start_game()
+    expect press(game, "").contains("11 of 13")
+    expect not press(game, "\rxsb\r").contains("Not saved")
+    kill(game)
+    expect press(start_game(), "").contains("★★ perfect peace  12 of 13")
   })
 }
 
