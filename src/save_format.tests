@@ -47,6 +47,25 @@ test "a write that wasn't finished doesn't count" {
     == sample_entries
 }
 
+table LineEnd | text: Str {
+  lf          | "\n"
+  cr_lf       | "\r\n"
+  cr          | "\r"
+}
+
+test "line ends after a save change nothing, and excuse nothing that follows them" (
+  ends: List<LineEnd>,
+  stray: u8,
+) {
+  save: Text = each(sample, no_moves)
+  file = save + ends.map(end => end.text).join("")
+  expect finished_part(file) == save.bytes
+  expect entries(book.chapters, file) == entries(book.chapters, save)
+  if not ends.is_empty() and stray is not '\r' | '\n' {
+    expect entries(book.chapters, concat([file, [stray], "\n"])) fails :not_a_save
+  }
+}
+
 test "a chapter or a command that the game lacks is named" {
   expect entries(book.chapters, sample.replace("Tuning Up", "Encore")) fails :unknown_chapter(
     "Encore"
