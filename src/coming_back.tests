@@ -449,7 +449,7 @@ test "through kills and a failing disk, the save opens with each turn that was s
 test "once there's a save, the same holds through power cuts" with scenarios {
   set_time_limit(120s)
   scenarios.run(main.main, autostart: false, () => {
-    write_file("night", save_format.no_moves)
+    write_file("night", "{save_format.no_moves}{each("", "\r\n")}")
     (shown, kept) = shown_and_kept(except: [])
     expect kept >= shown
   })

@@ -100,8 +100,11 @@ fn SaveFile.catch_up(self, file: io.File) {
   {
     if contents.is_empty() { write_and_sync(file, 0, save_format.no_moves) }
 
-    // Until the last write replaces its full stop, the file still holds the save that it did.
+    // Without this sync, a power cut could leave a line end before new text, which is refused.
     file.resize(end)
+    if contents.size > end { file.sync() }
+
+    // Until the last write replaces its full stop, the file still holds the save that it did.
     write_and_sync(file, end, @text[end..])
     write_and_sync(file, end - 1, @text[end - 1..end])
   } catch e {

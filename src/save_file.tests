@@ -55,6 +55,17 @@ test "what a killed run left unfinished is written over" {
   expect io.read_text("night").ends_with("format 1\n- Tuning Up: undo\n.")
 }
 
+test "a power cut while line ends are written over leaves a save that opens" {
+  // The next line reaches into the disk's second block, which may be written before the first.
+  earlier = 225
+  io.save("night", "{save_format.no_moves.replace(".", "- Tuning Up: undo\n".repeat(earlier))}.\n")
+  var save = opened()
+  Fs.power_loss_after = each(0..8)
+  save.take_turn() catch _ {}
+  Fs.restart(each(0..40))
+  expect earlier <= moves_on_disk() <= earlier + 1
+}
+
 test "a save that can only be read opens, and is written once it can be" {
   io.save("night", save_format.no_moves)
   file_details.chmod("night", 0o444)

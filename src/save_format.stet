@@ -50,7 +50,10 @@ pub fn finished_part(file: [u8]) -> [u8] {
   stop = file.find_bytes("\n.") else fail Refusal.cut_short
 
   // A write that wasn't finished begins with the space after a dash, or a zero after a power cut.
-  if file.get(stop + 2) is some(next) and next is not ' ' | 0 { fail Refusal.not_a_save }
+  // Otherwise only line ends may follow, as an editor adds.
+  rest = file[stop + 2..]
+  is_unfinished = rest.first() is some(' ' | 0)
+  if not is_unfinished and rest.any(byte => byte is not '\r' | '\n') { fail Refusal.not_a_save }
   file[..stop + 2]
 }
 
