@@ -1,7 +1,7 @@
 # Notes
 
 ## Open questions
-- May `!` suggest a run that wakes someone? The ticket asks for the shortest run to a new story, and lets it cost stirs or the win, but it doesn't lift rule 6. So runs that wake someone, even by their last command, are left out. `!` takes the shortest of the rest, or says to start over if there's none.
+None.
 
 ## Rules that must always hold
 1. Both dreams read my command as they stood before I said it. Neither goes first.
@@ -22,6 +22,7 @@
 16. When I quit, either my whole game is in the save, or I'm told that it isn't.
 17. Typing a whole command and pressing Enter during play says that command, whatever punctuation follows it.
 18. No paste, and no letter typed after another in the line, ever says a command, undoes a turn or starts over.
+19. `!` never suggests a run that wakes someone, even if it's the shortest or the only one.
 
 ## Other rules
 - A command that makes sense in neither dream changes nothing and stirs nobody.

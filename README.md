@@ -44,6 +44,14 @@ A missing or empty file is a new game. If the file can't be read, isn't a whole 
 
 A save that's removed or emptied during play is written again, whole, at the next turn or as you leave, short of a forced kill. The usual save's folder is made again too, but a `--save` file's isn't, and another file in the save's place is left alone. If the save can't be put back, standard error says that the game wasn't saved, and why.
 
+## Limits
+- Changing a chapter can take stars and stories from old saves.
+- The usual save can't be a link out of its folder. Link the folder, or use `--save`.
+- A full stop in place of a move's dash ends the save there.
+- A save with half a heading is refused. Moving or removing a refused save begins a new game.
+- "Not while…" doesn't promise that the command can still work.
+- Alt and a key count as Esc and that key.
+
 ## What's proved
 A dream's *things* are its bow, its pitch and so on. A *meaning* is one way that a dream can obey a command, and it fits when the things are as it needs them. A *spill* is a change that it makes in the other dream.
 
