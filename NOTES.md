@@ -55,4 +55,5 @@ None.
 - A power cut does no more harm than a kill, except during a new save's very first turn, when it can leave a file that's refused.
 - After a save fails, each command, undo and starting over tries again, and so does leaving. If that last try fails, the program says why on standard error, and exits as it would have. It says that "the last turns weren't saved" only if it can still read earlier turns in the file, and otherwise that "the game wasn't saved".
 - Leaving writes nothing and says nothing if the file already has the whole game, or the game has no moves.
+- A signal such as SIGTERM leaves 5 seconds for the last save, and then acts as a forced kill.
 - A save that's removed or emptied during play is written again, whole, at the next turn or on any way of leaving short of a forced kill. If another file takes its place, that's left alone and "Not saved" shows, unless it's an earlier copy of the same save.
