@@ -5,6 +5,8 @@ import ./game { Game }
 import ./model
 import ./night { Night, Outcome, Readings }
 import ./reasons
+import ./testing/keystrokes { keys_for }
+import ./testing/replay { game_at, night_at }
 import ./view
 import ./words { Command }
 
@@ -40,8 +42,7 @@ test "in every night that can be reached, every command does what the model says
   chapter = chapters[each(0..chapters.size)]
   nodes = model.chart(chapter)
   for node in nodes {
-    var game = Game(chapter)
-    for command in node.path { game.say(command) }
+    var game = game_at(chapter, node.path)
     expect model.position_of(game.now.night) == node.position and game.outcome() == node.outcome
 
     for command, next in node.exits {
@@ -58,21 +59,14 @@ test "a chapter's fewest stirs are the model's, and just those wins get the seco
   expect nodes[0].to_win?.stirs == chapter.fewest_stirs
 
   for win in nodes.filter(node => node.outcome is :at_peace) {
-    var game = Game(chapter)
-    for command in win.path { game.say(command) }
+    game = game_at(chapter, win.path)
     stirs = model.stirs_between(nodes[0], win)
     expect game.stirs() == stirs and game.is_quietest() == (stirs == chapter.fewest_stirs)
   }
 }
 
 fn night_after(chapter: Chapter, commands: Str) -> Night {
-  var game = Game(chapter)
-  for words in commands.split(',') {
-    expect game.outcome() == :dreaming
-    game.say(command_named(chapter, words))
-  }
-
-  game.now.night
+  game_at(chapter, commands.split(',').map(words => command_named(chapter, words))).now.night
 }
 
 test "to catch the bass while he's dancing, Ivo has to leave the reel" {
@@ -147,7 +141,7 @@ fn explore(chapter: Chapter) -> Map<Event, Text> {
   while waiting.pop_front() is some((before, earlier_keys)) {
     for command in chapter.commands() {
       after = chapter.obey(before, command)
-      keys = "{earlier_keys}{command.verb.name[..1]}{command.noun.name[..1]}\r"
+      keys = earlier_keys + keys_for([command])
       event = Event {
         readings: chapter.read(before, command),
         obstacles: obstacles(chapter, before, command),
@@ -184,8 +178,7 @@ test "if a command can work later, it can work once the thing that was blamed ha
   nodes = model.reachable(chapter, counts_stirs: false)
   var false_clues = Set<Text>()
   for at, node in nodes {
-    var night = chapter.start()
-    for command in node.path { night = chapter.obey(night, command) }
+    night = night_at(chapter, node.path)
     later = model.ahead(nodes, at).map(next => nodes[next].position)
 
     for command, _ in node.exits {

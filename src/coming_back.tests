@@ -10,6 +10,7 @@ import sim
 import tasks
 import ./main
 import ./save_format
+import ./testing/keystrokes { two_star_win }
 
 const home = "HOME=/home/ann"
 
@@ -50,7 +51,7 @@ fn complaint(game: HostProcess) -> Text? {
 test "after a kill, the stars, the count and the whole history come back" with scenarios {
   scenarios.run(main.main, autostart: false, () => {
     first = start_game()
-    _ = press(first, "\rtb\rtc\rsp\rtp\rsc\rtb\rxtc\rsb\r")
+    _ = press(first, "\r{two_star_win}xtc\rsb\r")
     kill(first)
 
     game = start_game()
@@ -97,7 +98,7 @@ test "asking for a story hint leaves the save as it was" with scenarios {
     game = start_game()
     (keys, prompt, tally) = each(
       ("", "> take the bow   Try this. Press Enter to say it.", " 0 of 13"),
-      ("tb\rtc\rsp\rtp\rsc\rtb\ru", "> strike the bow   Try this.", "11 of 13"),
+      ("{two_star_win}u", "> strike the bow   Try this.", "11 of 13"),
       ("tb\rsb\rtc\rsp\rtp\rsc\rtb\rx", "You have found every story here.", "13 of 13"),
     )
     _ = press(game, "\r{keys}")
@@ -228,7 +229,6 @@ test "quitting with nothing to lose is silent, even where nothing can be written
   })
 }
 
-const win = "tb\rtc\rsp\rtp\rsc\rtb\r"
 const usual_folder = "/home/ann/.local/state/two-sleepers"
 
 fn remove(path: Path) {
@@ -239,7 +239,7 @@ test "a save that's removed or emptied is put back at quitting, even with no tur
     with scenarios {
   scenarios.run(main.main, autostart: false, () => {
     is_emptied = each(false, true)
-    for keys in ["\r{win}\x1b", ""] {
+    for keys in ["\r{two_star_win}\x1b", ""] {
       game = start_game()
       expect press(game, keys).contains("★★ perfect peace  11 of 13")
       if is_emptied { write_file("night", "") } else { remove("night") }
@@ -254,7 +254,7 @@ test "a save that's removed or emptied is put back at quitting, even with no tur
 test "the usual save's folder is made again at the next turn" with scenarios {
   scenarios.run(main.main, autostart: false, settings: [home], () => {
     first = start_game("")
-    _ = press(first, "\r{win}")
+    _ = press(first, "\r{two_star_win}")
     remove(usual_folder)
     expect not press(first, "xtb\r").contains("Not saved")
     kill(first)
@@ -270,7 +270,7 @@ test "if the save can't be put back, quitting says that the game wasn't saved, a
   scenarios.run(main.main, autostart: false, () => {
     write_file("saves/night", "")
     game = start_game("--save saves/night")
-    _ = press(game, "\r{win}")
+    _ = press(game, "\r{two_star_win}")
     remove("saves")
     is_replaced = each(false, true)
     if is_replaced { write_file("saves/night", "hello") }
@@ -369,7 +369,7 @@ test "if a second copy has begun a game in a removed save's place, the first say
 test "a word that's typed after a win shows, and leaves the win and the save alone" with scenarios {
   scenarios.run(main.main, autostart: false, () => {
     game = start_game()
-    _ = press(game, "\r{win}")
+    _ = press(game, "\r{two_star_win}")
     before = read_file("night")
     word = each("next", "exit", "quit")
     screen = press(game, word)
@@ -388,7 +388,7 @@ test "a word that's typed after a win shows, and leaves the win and the save alo
 test "a save with line ends added opens, and goes on saving" with scenarios {
   scenarios.run(main.main, autostart: false, () => {
     first = start_game()
-    _ = press(first, "\r{win}")
+    _ = press(first, "\r{two_star_win}")
     quit_from_chapter(first)
     saved = read_file("night") else panic("the win was saved")
     write_file("night", "{saved}{each("\n", "\r\n", "\n\n")}")

@@ -7,8 +7,8 @@ import ./dream { Meaning }
 import ./model
 import ./night { Chapter }
 import ./sample
+import ./testing/keystrokes { keys_for }
 import ./view
-import ./words { Command }
 
 const columns = 80
 const middle = columns / 2
@@ -30,10 +30,6 @@ fn halves(frame: tui.Frame) -> [Text; 2] {
   }
 
   [left.words().list().join(" "), right.words().list().join(" ")]
-}
-
-fn keys_for(commands: [Command]) -> Text {
-  commands.map(command => "{command.verb.name[..1]}{command.noun.name[..1]}\r").join("")
 }
 
 // These are in order of stirs.

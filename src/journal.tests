@@ -3,6 +3,7 @@ import ./chapters/tuning
 import ./dream { Meaning }
 import ./model
 import ./sample
+import ./testing/replay { night_at }
 
 const totals = [13, 16, 22, 19, 29]
 
@@ -11,8 +12,7 @@ test "trying everything in every night finds just the chapter's total" {
   chapter = book.chapters[number]
   var journal = Journal()
   for node in model.reachable(chapter) {
-    var night = chapter.start()
-    for command in node.path { night = chapter.obey(night, command) }
+    night = night_at(chapter, node.path)
     for command, _ in node.exits { journal.record(chapter, night, command) }
   }
 

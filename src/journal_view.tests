@@ -4,6 +4,7 @@ import ./chapters/fog
 import ./chapters/tuning
 import ./model
 import ./night { Chapter }
+import ./testing/keystrokes { keys_for, two_star_win, wake_ivo }
 import ./view
 
 const down = "\x1b[B"
@@ -35,7 +36,7 @@ fn journal_after(keys: Str, chapter: Chapter = tuning.chapter) -> List<Text> {
 }
 
 test "the key help offers the journal, and is never cut short" {
-  screen = screen_after(each("", "t", "?", "?\x7f", "!", "!\x7fc", "sb\rsb\rsb\r", "?\r".repeat(6)))
+  screen = screen_after(each("", "t", "?", "?\x7f", "!", "!\x7fc", wake_ivo, two_star_win))
   expect screen.lines()[23].trim().ends_with("tab journal  escape chapters")
 }
 
@@ -65,7 +66,7 @@ test "undo and starting over change the route, and nothing else" {
 }
 
 test "the route says who woke, and words after the ending add nothing" {
-  expect journal_after("sc\rsb\rsb\rsb\r{each("", "tb\r")}") == [
+  expect journal_after("sc\r{wake_ivo}{each("", "tb\r")}") == [
     "Tuning Up · dream journal 1 of 13 stories",
     "My route",
     "1. strike the chord",
@@ -93,19 +94,19 @@ test "commands are in the chapter's order, and a story that was told twice is th
 
 // The hall's two stories for this command are written in the other order.
 test "a dream's stories for a command are in the order that they were found" {
-  rows = rows_of(screen_after("{"?\r".repeat(6)}x\t")).filter(row => row.starts_with("Ivo's"))
+  rows = rows_of(screen_after("{two_star_win}x\t")).filter(row => row.starts_with("Ivo's"))
   expect rows[0].contains("He picks up the bow") and rows[1].contains("He bends from the waist")
 }
 
 test "the game's keys do nothing in the journal, and closing it leaves everything as it was" {
-  before = each("tb\rstrike", "tb\rsp", "tb\r?", "tb\rz\r", "sb\rsb\rsb\r", "?\r".repeat(6))
+  before = each("tb\rstrike", "tb\rsp", "tb\r?", "tb\rz\r", wake_ivo, two_star_win)
   ignored = each("ux?\x7f\r", "\r", "tcq", "!")
   expect screen_after("{before}\t{ignored}") == screen_after("{before}\t")
   expect screen_after("{before}\t{ignored}{each("\t", "\x1b")}") == screen_after(before)
 }
 
 test "the journal scrolls both ways, and opens at the top each time" {
-  opened = "{"?\r".repeat(6)}\t"
+  opened = "{two_star_win}\t"
   (on, back) = each((down, up), (page_down, page_up))
   expect screen_after("{opened}{on}") != screen_after(opened)
   expect screen_after("{opened}{on}{back}") == screen_after(opened)
@@ -122,11 +123,7 @@ fn keys_to_every_story(chapter: Chapter) -> Text {
     for command, _ in node.exits {
       for meant in model.meanings(chapter, node.position, command) {
         if meant is some(meaning) and found.add(meaning.story) {
-          for said in node.path + [command] {
-            keys.add("{said.verb.name[..1]}{said.noun.name[..1]}\r")
-          }
-
-          keys.add("x")
+          keys.add("{keys_for(node.path + [command])}x")
         }
       }
     }

@@ -1,10 +1,7 @@
 import ./sample { blowing, calm, hall_only, nonsense, raise_wind, ship_only, take_bow, untaken }
+import ./testing/replay { night_at }
 
-fn night_after(commands: [Command]) -> Night {
-  var night = sample.chapter.start()
-  for command in commands { night = sample.chapter.obey(night, command) }
-  night
-}
+fn night_after(commands: [Command]) -> Night { night_at(sample.chapter, commands) }
 
 fn sleep_after(commands: [Command]) -> (Sleep, Sleep) {
   night = night_after(commands)

@@ -4,6 +4,7 @@ import ./chapters/organ
 import ./chapters/tuning
 import ./model
 import ./night { Chapter, Outcome }
+import ./testing/keystrokes { initials, keys_to, two_star_win, wake_ivo }
 
 fn render(edit session: ui.Session, edit play: Play) -> Text {
   session.render((edit provider) => with ui.View = edit provider { show(edit play) }).text()
@@ -132,13 +133,6 @@ test "a whole command is said, whatever punctuation follows it" (
   expect game_after("?\r{line}{punctuation}\r", chapter) == expected
 }
 
-// Returns keys that play a chapter until it ends that way.
-fn keys_to(ending: Outcome, chapter: Chapter) -> Text {
-  nodes = model.reachable(chapter)
-  end = nodes.first_where(node => node.outcome == ending) else panic("it can end either way")
-  end.path.map(command => "{command}\r").join("")
-}
-
 test "a command that's typed after a chapter has ended changes nothing" {
   set_time_limit(120s)
   chapter = book.chapters[each(0..book.chapters.size)]
@@ -192,8 +186,8 @@ fn drawn_from(keys: [Char], choices: Choices) -> Text {
 // These keys lead at least a turn into the first chapter, so an undo or a fresh start would show.
 table tuning_keys(outcome: Outcome) -> Str {
   :dreaming => "tb\r"
-  :at_peace => "tb\rtc\rsp\rtp\rsc\rtb\r"
-  :woken    => "sb\rsb\rsb\r"
+  :at_peace => two_star_win
+  :woken    => wake_ivo
 }
 
 test "a letter that follows another only adds to the line, which shows" (
@@ -316,12 +310,12 @@ test "the same words do different things on the two halves" {
 test "a sleeper who is left out is shown stirring, and why" {
   screen = screen_after("sb\r")
   expect screen.contains("Not while the bow is lying") and screen.contains("Left out, Ivo stirs.")
-  expect screen_after("sb\rsb\rsb\r").contains("Ivo sits up in the dark")
+  expect screen_after(wake_ivo).contains("Ivo sits up in the dark")
 }
 
 test "undo brings back the whole screen" {
   expect screen_after("tb\rtc\ru") == screen_after("tb\r")
-  expect screen_after("sb\rsb\rsb\ruuuu") == screen_after("")
+  expect screen_after("{wake_ivo}uuuu") == screen_after("")
   expect screen_after("tc\rx") == screen_after("")
   expect screen_after("tc\rxu") == screen_after("tc\r")
 }
@@ -330,7 +324,7 @@ test "? fills in a command, or says how far to undo" {
   expect screen_after("?").contains("> take the bow")
   expect screen_after("?\r".repeat(6)).count("This dream is at peace.") == 2
   expect screen_after("sb\rsb\r?").contains("Undo 1 turn.")
-  expect screen_after("sb\rsb\rsb\r?").contains("Undo 2 turns.")
+  expect screen_after("{wake_ivo}?").contains("Undo 2 turns.")
 }
 
 // Follows story hints, and returns the initials of the commands that were said.
@@ -340,7 +334,7 @@ fn follow_story_hints(edit session: ui.Session, edit play: Play, count: Int) -> 
     session.send_keys("!\r")
     _ = render(edit session, edit play)
     heard = play.game.now.heard else panic("a command was suggested")
-    said.push("{heard.command.verb.name[..1]}{heard.command.noun.name[..1]}")
+    said.push(initials(heard.command))
   }
 
   said.join(" ")
@@ -367,7 +361,7 @@ test "seven story hints win the first chapter, and find all of its stories" {
 }
 
 test "after a win, ! leads to the stories that ? passed by" {
-  var keys = "tb\rtc\rsp\rtp\rsc\rtb\rx?"
+  var keys = "{two_star_win}x?"
   expect prompt_after(keys) == "> take the bow   Last time: both obeyed."
 
   for (prompt, tally) in [
@@ -471,7 +465,7 @@ test "after any play, the reminders and the stories are the model's" (number: u8
   history = take_steps(edit session, edit play, steps)
   now = model.position_of(play.game.now.night)
   for command in commands {
-    session.send_keys("\x7f\x7f{command.verb.name[..1]}{command.noun.name[..1]}")
+    session.send_keys("\x7f\x7f{initials(command)}")
     reminder =
       render(edit session, edit play).cut_text("Last time: ").1.map(rest => "{rest.trim()}")
     expect reminder == model.reminder(chapter, history, now, command)

@@ -3,6 +3,7 @@ import ./chapters/tuning
 import ./dream { Meaning }
 import ./model { Node, StoryRun, Told }
 import ./sample
+import ./testing/replay { night_at }
 
 // Says the commands from the opening, and returns the night that they lead to.
 fn say_all(chapter: Chapter, edit journal: Journal, commands: [Command]) -> Night {
@@ -68,18 +69,12 @@ fn journal_without(chapter: Chapter, nodes: [Node], missing: Told) -> (Journal, 
     for command, _ in node.exits {
       told = model.told_by(chapter, node.position, command)
       if told.has(missing) or told.all(one => found.has(one)) { continue }
-      journal.record(chapter, night_at(chapter, node), command)
+      journal.record(chapter, night_at(chapter, node.path), command)
       found.extend(told)
     }
   }
 
   (journal, found)
-}
-
-fn night_at(chapter: Chapter, node: Node) -> Night {
-  var night = chapter.start()
-  for command in node.path { night = chapter.obey(night, command) }
-  night
 }
 
 test "in every night that can be reached, with any story missing, the hint is the model's" {
@@ -95,7 +90,7 @@ test "in every night that can be reached, with any story missing, the hint is th
 
     for at, node in nodes {
       expected: Advice = if runs[at] is some(run) { :say(run.first) } else { :start_over }
-      expect advise(chapter, night_at(chapter, node), journal) == expected
+      expect advise(chapter, night_at(chapter, node.path), journal) == expected
     }
   }
 }

@@ -1,5 +1,6 @@
 import ./app { Entry }
 import ./book
+import ./testing/keystrokes { one_star_win, two_star_win, wake_ivo }
 
 fn press(edit session: ui.Session, edit app: App, keys: Str) -> Text {
   session.send_keys(keys, uses_alt: false)
@@ -14,8 +15,6 @@ fn screen_after(keys: Str) -> Text {
   press(edit session, edit app, keys)
 }
 
-const solution = "tb\rsp\rtc\rtp\rsc\rtb\r"
-
 test "the list opens any chapter" {
   expect screen_after("").contains("Two Sleepers, One Dream")
   expect screen_after("\r").contains("Tuning Up ·")
@@ -28,33 +27,33 @@ test "a chapter is as it was left" {
 }
 
 test "after an ending, Enter goes on to the next chapter, and then to the list" {
-  expect screen_after("\r{solution}").contains("just like applause")
-  expect screen_after("\r{solution}\r").contains("Encore ·")
-  expect screen_after("\r{solution}\r{solution}\r").count("★★ perfect peace") == 2
+  expect screen_after("\r{two_star_win}").contains("just like applause")
+  expect screen_after("\r{two_star_win}\r").contains("Encore ·")
+  expect screen_after("\r{two_star_win}\r{two_star_win}\r").count("★★ perfect peace") == 2
 }
 
 test "an ending says whether there's a quieter way" {
-  expect screen_after("\r{solution}").contains("1 stir. There's no quieter way.")
-  expect screen_after("\rsb\r{solution}").contains("2 stirs. It can be done with 1.")
-  expect screen_after("\rsb\r{solution}\x1b").contains("★ at peace")
+  expect screen_after("\r{two_star_win}").contains("1 stir. There's no quieter way.")
+  expect screen_after("\rsb\r{two_star_win}").contains("2 stirs. It can be done with 1.")
+  expect screen_after("\rsb\r{two_star_win}\x1b").contains("★ at peace")
 }
 
 test "the Enter that goes on doesn't also say a command that was left waiting" {
   waiting = "\x1b[B\rsb"
   expect screen_after("{waiting}\x1b\r") == screen_after(waiting)
-  expect screen_after("{waiting}\x1b\x1b[A\r{solution}\r") == screen_after(waiting)
+  expect screen_after("{waiting}\x1b\x1b[A\r{two_star_win}\r") == screen_after(waiting)
 }
 
 test "the list says when someone has woken, until that's undone" {
-  woken = "\rsb\rsb\rsb\r"
+  woken = "\r{wake_ivo}"
   expect screen_after("{woken}\x1b").contains("awake")
   expect not screen_after("{woken}u\x1b").contains("awake")
 }
 
 test "a chapter that has ended takes no more words, and only a win goes on" {
-  woken = "\rsb\rsb\rsb\r"
+  woken = "\r{wake_ivo}"
   expect screen_after("{woken}tb\r") == screen_after(woken)
-  expect screen_after("\r{solution}tb?\x7f\x7f") == screen_after("\r{solution}")
+  expect screen_after("\r{two_star_win}tb?\x7f\x7f") == screen_after("\r{two_star_win}")
 }
 
 test "! does nothing in the list" {
@@ -76,9 +75,8 @@ test "! is ignored in the journal, and then replaces the line that was typed" {
 
 test "the key help has ! wherever it has ?, until the chapter ends" {
   expect key_help_after(each("", "t", "!\x7fch", "sb\rsb\r?")).contains("? hint  ! story")
-  expect not key_help_after(each("!", "?", "!\x7f", solution)).contains("!")
-  expect key_help_after("sb\rsb\rsb\r")
-    == "u undo  x start over  ? hint  tab journal  escape chapters"
+  expect not key_help_after(each("!", "?", "!\x7f", two_star_win)).contains("!")
+  expect key_help_after(wake_ivo) == "u undo  x start over  ? hint  tab journal  escape chapters"
 }
 
 test "the key help leaves out ? and ! after a command that was typed, even in part" {
@@ -87,7 +85,7 @@ test "the key help leaves out ? and ! after a command that was typed, even in pa
 }
 
 test "after a waking, u is a letter until what was typed is gone" {
-  typed = "sb\rsb\rsb\rzu"
+  typed = "{wake_ivo}zu"
   screen = screen_after("\r{typed}")
   expect screen.contains("Ivo sits up in the dark") and screen.contains("> zu")
   expect key_help_after(typed) == "backspace erase  ? hint  tab journal  escape chapters"
@@ -97,25 +95,22 @@ test "after a waking, u is a letter until what was typed is gone" {
 }
 
 test "after a win, the key help has Backspace in place of u and x while something is typed" {
-  expect key_help_after("{solution}n")
+  expect key_help_after("{two_star_win}n")
     == "enter go on  backspace erase  tab journal  escape chapters"
-  expect key_help_after("{solution}n\x7f")
+  expect key_help_after("{two_star_win}n\x7f")
     == "enter go on  u undo  x start over  tab journal  escape chapters"
 }
 
 test "a win can be undone or started over, and its stars stay" {
-  after = each("u", "x", "xsb\rsb\rsb\r")
-  expect not screen_after("\r{solution}{after}").contains("just like applause")
+  after = each("u", "x", "x{wake_ivo}")
+  expect not screen_after("\r{two_star_win}{after}").contains("just like applause")
 
   // Striking the bow finds one more story.
   count = if after.contains("sb") { "12 of 13" } else { "11 of 13" }
-  expect screen_after("\r{solution}{after}\x1b")
-    == screen_after("\r{solution}\x1b").replace("11 of 13", count)
-  expect screen_after("\r{solution}xu") == screen_after("\r{solution}")
+  expect screen_after("\r{two_star_win}{after}\x1b")
+    == screen_after("\r{two_star_win}\x1b").replace("11 of 13", count)
+  expect screen_after("\r{two_star_win}xu") == screen_after("\r{two_star_win}")
 }
-
-const one_star_win = "tc\rsb\rtb\rsp\rtp\rsc\rtb\r"
-const two_star_win = "tb\rtc\rsp\rtp\rsc\rtb\r"
 
 // Returns what follows each chapter's title in the list.
 fn results(screen: Str) -> List<Text> {
@@ -156,7 +151,7 @@ test "a noisier win is rated in its own ending, and doesn't lower the list's sta
 
 test "every screen can say Not saved, and that hides nothing" {
   var app = App(book.chapters), session = ui.Session.new((80, 24))
-  keys = each("", "\x1b[B\x1b[B\rcs\r?", "\rtb\r\t", "\r{solution}", "\rsb\rsb\rsb\r")
+  keys = each("", "\x1b[B\x1b[B\rcs\r?", "\rtb\r\t", "\r{two_star_win}", "\r{wake_ivo}")
   saved = press(edit session, edit app, keys)
   app.is_saved = false
   (before, after) = press(edit session, edit app, "").cut_text("Not saved")
@@ -189,7 +184,7 @@ test "after any keys, the moves bring back every chapter's game, stars and journ
   set_time_limit(120s)
   keys: List<Text> = [
     "\r",
-    solution,
+    two_star_win,
     "tb\r",
     "sb\r",
     "tl\r",
@@ -256,8 +251,8 @@ const places: List<Text> = [
   "\rtb\rz\r",
   "\rtb\r?",
   "\rtb\r?\x7f",
-  "\rsb\rsb\rsb\r?",
-  "\r{solution}",
+  "\r{wake_ivo}?",
+  "\r{two_star_win}",
 ]
 
 test "on any screen, a paste does nothing but add its letters and spaces to the line" (
@@ -287,7 +282,8 @@ table TwoWayKey | usual: Str | other: Str {
 
 test "a key does the same on every screen, whichever way the terminal sends it" {
   key = each(TwoWayKey.all)
-  before = each("", "\x1b[B", "\r", "\rt", "\rtb", "\r?", "\rz", "\rsb\rsb\rsb\r?", "\r{solution}")
+  before =
+    each("", "\x1b[B", "\r", "\rt", "\rtb", "\r?", "\rz", "\r{wake_ivo}?", "\r{two_star_win}")
   expect screen_after("{before}{key.other}\r") == screen_after("{before}{key.usual}\r")
 }
 

@@ -1,0 +1,23 @@
+// Keys for tests to press, as a terminal sends them.
+import /src/model
+import /src/night { Chapter, Outcome }
+import /src/words { Command }
+
+// These end the first chapter, from its opening.
+pub const two_star_win = "tb\rtc\rsp\rtp\rsc\rtb\r"
+pub const one_star_win = "tc\rsb\rtb\rsp\rtp\rsc\rtb\r"
+pub const wake_ivo = "sb\rsb\rsb\r"
+
+pub fn initials(command: Command) -> Text { "{command.verb.name[..1]}{command.noun.name[..1]}" }
+
+// Returns keys that say each command in turn.
+pub fn keys_for(commands: [Command]) -> Text {
+  commands.map(command => "{initials(command)}\r").join("")
+}
+
+// Returns keys that play a chapter until it ends that way.
+pub fn keys_to(ending: Outcome, chapter: Chapter) -> Text {
+  nodes = model.reachable(chapter)
+  end = nodes.first_where(node => node.outcome == ending) else panic("it can end either way")
+  keys_for(end.path)
+}
