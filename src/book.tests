@@ -1,13 +1,11 @@
-import extra/term_ui as ui
-import ./app { App }
 import ./dream { Fact }
 import ./game { Game }
 import ./model
 import ./night { Night, Outcome, Readings }
 import ./reasons
 import ./testing/keystrokes { keys_for }
+import ./testing/player { screen_after }
 import ./testing/replay { game_at, night_at }
-import ./view
 import ./words { Command }
 
 // A way through each chapter, written by hand.
@@ -109,16 +107,10 @@ test "every command can be typed by its initials" {
   chapter = chapters[each(0..chapters.size)]
   for command in chapter.commands() {
     for spelling in [command.noun.name, command.noun.aboard] {
-      screen = screen_after(chapter, "{command.verb.name[..1]}{spelling[..1]}\r")
+      screen = screen_after("{command.verb.name[..1]}{spelling[..1]}\r", chapter)
       expect screen.contains("You whisper, “{command}.”")
     }
   }
-}
-
-fn screen_after(chapter: Chapter, keys: Str) -> Text {
-  var app = App([chapter]), session = ui.Session.new((80, 24))
-  session.send_keys("\r{keys}")
-  session.render((edit provider) => with ui.View = edit provider { view.show(edit app) }).text()
 }
 
 // All that decides the stories on the screen, and the lines below them.
@@ -201,7 +193,7 @@ test "whatever happens, all of its text fits on 80 by 24" {
   chapter = chapters[each(0..chapters.size)]
   for keys in [""] + explore(chapter).values() {
     // Text that's cut off ends in an ellipsis, as the empty prompt does.
-    screen = screen_after(chapter, keys)
+    screen = screen_after(keys, chapter)
     expect screen.count("…") == screen.count("> …")
     expect screen.count("Wish:") + screen.count("This dream is at peace.") == 2
   }

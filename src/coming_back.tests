@@ -10,9 +10,9 @@ import sim
 import tasks
 import ./main
 import ./save_format
-import ./testing/keystrokes { two_star_win }
+import ./testing/keystrokes { end, two_star_win, up }
 
-const home = "HOME=/home/ann"
+const home_setting = "HOME=/home/ann"
 
 fn screen_of(game: HostProcess) -> tui.Frame {
   var pane = tui.Pane.new(80, 24, 0)
@@ -69,13 +69,13 @@ test "after a kill, the stars, the count and the whole history come back" with s
 
 test "the next run is as the last was left, unless it has another save" with scenarios {
   (setting, place) = each(
-    (home, "/home/ann/.local/state/two-sleepers/save"),
+    (home_setting, "/home/ann/.local/state/two-sleepers/save"),
     ("XDG_STATE_HOME=", "/home/ann/.local/state/two-sleepers/save"),
     ("XDG_STATE_HOME=/state", "/state/two-sleepers/save"),
   )
-  scenarios.run(main.main, autostart: false, settings: [home, setting], () => {
+  scenarios.run(main.main, autostart: false, settings: [home_setting, setting], () => {
     first = start_game("")
-    expect press(first, "\x1b[F\x1b[A\rrw\rsp\rdw\r").contains("spills in")
+    expect press(first, "{end}{up}\rrw\rsp\rdw\r").contains("spills in")
     left = screen_of(first).runs()
     _ = press(first, "take")
     quit_from_chapter(first)
@@ -114,7 +114,7 @@ test "asking for a story hint leaves the save as it was" with scenarios {
 test "story hints know what was found in an earlier run" with scenarios {
   scenarios.run(main.main, autostart: false, () => {
     first = start_game()
-    _ = press(first, "\x1b[F\x1b[A\rrw\rrs\rsp\rrk\rts\rtb\rss\rds\rtk\rdw\rx")
+    _ = press(first, "{end}{up}\rrw\rrs\rsp\rrk\rts\rtb\rss\rds\rtk\rdw\rx")
     quit_from_chapter(first)
 
     game = start_game()
@@ -252,7 +252,7 @@ test "a save that's removed or emptied is put back at quitting, even with no tur
 }
 
 test "the usual save's folder is made again at the next turn" with scenarios {
-  scenarios.run(main.main, autostart: false, settings: [home], () => {
+  scenarios.run(main.main, autostart: false, settings: [home_setting], () => {
     first = start_game("")
     _ = press(first, "\r{two_star_win}")
     remove(usual_folder)
@@ -306,7 +306,7 @@ fn leave(game: HostProcess, how: Leaving) {
 
 test "however I leave, my whole game is in the save, or I'm told that it isn't" with scenarios {
   set_time_limit(120s)
-  scenarios.run(main.main, autostart: false, settings: [home], () => {
+  scenarios.run(main.main, autostart: false, settings: [home_setting], () => {
     is_usual = each(false, true)
     folder: Path = if is_usual { usual_folder } else { "saves" }
     file = "{folder.display()}/save"
@@ -378,7 +378,7 @@ test "a word that's typed after a win shows, and leaves the win and the save alo
     expect screen.contains("★★ 1 stir. There's no quieter way.   > {word}")
 
     expect press(game, "\r").contains("Clearing the Bar ·")
-    back = press(game, "\x1b\x1b[A\r")
+    back = press(game, "\x1b{up}\r")
     expect back.contains("just like applause") and not back.contains(word)
     undone = press(game, "u")
     expect undone.contains("“strike the chord.”") and undone.contains("> …")

@@ -1,5 +1,4 @@
 // These tests draw the whole screen and cut it down the middle, so they see which half shows what.
-import ./app { App }
 import ./book
 import ./chapters/dawn
 import ./chapters/organ
@@ -8,16 +7,10 @@ import ./model
 import ./night { Chapter }
 import ./sample
 import ./testing/keystrokes { keys_for }
-import ./view
+import ./testing/player { frame_after }
 
 const columns = 80
 const middle = columns / 2
-
-fn frame_after(chapter: Chapter, keys: Str, rows: Int = 24) -> tui.Frame {
-  var app = App([chapter]), session = ui.Session.new((columns, rows))
-  session.send_keys("\r{keys}")
-  session.render((edit provider) => with ui.View = edit provider { view.show(edit app) })
-}
 
 // Returns the words in the left panel and in the right one, with one space between them.
 fn halves(frame: tui.Frame) -> [Text; 2] {
@@ -43,7 +36,7 @@ fn shows_only(half: Str, choices: [Text], stirs: Int) -> Bool {
 // On 18 rows, the meters are drawn without the pictures.
 test "Mara stirs and wakes on the left, while Ivo sleeps on" {
   stirs = each(1..=3)
-  frame = frame_after(sample.chapter, "sw\r".repeat(stirs), rows: each(24, 18))
+  frame = frame_after("sw\r".repeat(stirs), sample.chapter, size: (columns, each(24, 18)))
   [left, right] = halves(frame)
   expect shows_only(left, meters, stirs) and shows_only(right, meters, 0)
   expect left.contains(if stirs == 3 { "Left out, Mara wakes." } else { "Left out, Mara stirs." })
@@ -53,7 +46,7 @@ test "Mara stirs and wakes on the left, while Ivo sleeps on" {
 
 test "Ivo stirs and wakes on the right, while Mara sleeps on" {
   stirs = each(1..=3)
-  frame = frame_after(sample.chapter, "sb\r".repeat(stirs), rows: each(24, 18))
+  frame = frame_after("sb\r".repeat(stirs), sample.chapter, size: (columns, each(24, 18)))
   [left, right] = halves(frame)
   expect shows_only(left, meters, 0) and shows_only(right, meters, stirs)
   expect right.contains(if stirs == 3 { "Left out, Ivo wakes." } else { "Left out, Ivo stirs." })
@@ -62,7 +55,7 @@ test "Ivo stirs and wakes on the right, while Mara sleeps on" {
 }
 
 test "Mara's title is on the left, and Ivo's on the right" {
-  titles = frame_after(sample.chapter, "").text()
+  titles = frame_after("", sample.chapter).text()
   (left, right) = titles.lines()[1].cut_text("Ivo dreams of a concert hall")
   expect left.contains("Mara dreams of a ship") and right is not none
 }
@@ -71,7 +64,7 @@ test "in every night that can be reached, each half shows its own sleeper, thing
   set_time_limit(120s)
   chapter = book.chapters[each(0..book.chapters.size)]
   for node in model.chart(chapter) {
-    shown = halves(frame_after(chapter, keys_for(node.path)))
+    shown = halves(frame_after(keys_for(node.path), chapter))
     for side, dream in [chapter.ship, chapter.hall] {
       half = node.position[side]
       expect shows_only(shown[side], meters, half.stirs)
@@ -98,7 +91,7 @@ test "whatever a command means, each half tells its own story, and says who was 
       meant = model.meanings(chapter, node.position, command)
       if not tried.add(meant) { continue }
 
-      for side, shown in halves(frame_after(chapter, keys_for(node.path + [command]))) {
+      for side, shown in halves(frame_after(keys_for(node.path + [command]), chapter)) {
         (own, other) = (meant[side], meant[1 - side])
         if own is some(meaning) { expect shown.contains(meaning.story) }
         is_puzzled = shown.contains("Not while") or shown.contains("Those words mean nothing here.")
@@ -111,26 +104,26 @@ test "whatever a command means, each half tells its own story, and says who was 
 }
 
 test "a dream that can't obey says why, in its own spelling" {
-  [left, right] = halves(frame_after(organ.chapter, "dk\r"))
+  [left, right] = halves(frame_after("dk\r", organ.chapter))
   expect left.contains("Those words mean nothing here.")
   expect right.contains("Not while the key is low and minor.")
-  expect halves(frame_after(organ.chapter, "tk\r"))[0]
+  expect halves(frame_after("tk\r", organ.chapter))[0]
     .contains("Not while the quay is unseen, beyond the shoals.")
-  expect halves(frame_after(dawn.chapter, "rh\r"))[1]
+  expect halves(frame_after("rh\r", dawn.chapter))[1]
     .contains("Not while the hands are hidden by a ropeless curtain.")
 }
 
 test "the reason is what stood in the way before the other dream spilled in" {
   needs_wind = Meaning { command: sample.raise_wind, needs: [sample.blowing], story: "" }
   hall = Dream { ..sample.chapter.hall, meanings: [needs_wind] }
-  right = halves(frame_after(Chapter { ..sample.chapter, hall }, "rw\r"))[1]
+  right = halves(frame_after("rw\r", Chapter { ..sample.chapter, hall }))[1]
   expect right.contains("wind blowing") and right.contains("Not while the wind is calm.")
 }
 
 test "a dream doesn't blame a thing that's just as the command will need it" {
   // The crew has its shanty and the curtain is up. To raise the line again, they must trade it
   // back.
-  [left, right] = halves(frame_after(dawn.chapter, "pg\rsg\rpl\rrl\rrl\r"))
+  [left, right] = halves(frame_after("pg\rsg\rpl\rrl\rrl\r", dawn.chapter))
   expect left.contains("Not while the line is a tune that wants a chorus.")
   expect right.contains("Not while the line is a rope, tied to the curtain.")
 }
@@ -144,7 +137,7 @@ fn style_of(frame: tui.Frame, text: Str) -> Style? {
 }
 
 test "a spill from the ship shows in the hall, in the ship's color" {
-  frame = frame_after(organ.chapter, "rw\r")
+  frame = frame_after("rw\r", organ.chapter)
   hall = halves(frame)[1]
   expect hall.contains("wind in the bellows, and salty")
   expect hall.contains("Left out, Ivo stirs. ≈ The ship spills in.")
@@ -154,18 +147,18 @@ test "a spill from the ship shows in the hall, in the ship's color" {
 }
 
 test "a spill from the hall shows on the ship, and is marked for just that turn" {
-  frame = frame_after(organ.chapter, "rs\r")
+  frame = frame_after("rs\r", organ.chapter)
   ship = halves(frame)[0]
   expect ship.contains("swell lifting the whole ship")
   expect ship.contains("Left out, Mara stirs. ≈ The concert hall spills in.")
   expect style_of(frame, "lifting the whole ship") == Style { bold: true, color: :yellow }
   expect style_of(frame, "open, so the organ is loud") == Style { bold: true }
-  expect style_of(frame_after(organ.chapter, "rs\rdk\r"), "lifting the whole ship") == Style {}
+  expect style_of(frame_after("rs\rdk\r", organ.chapter), "lifting the whole ship") == Style {}
 }
 
 // Returns the style of each thing's text, on the left half and on the right.
-fn thing_styles(chapter: Chapter, keys: Str) -> [List<Style>; 2] {
-  rows = frame_after(chapter, keys).runs()
+fn thing_styles(keys: Str, chapter: Chapter) -> [List<Style>; 2] {
+  rows = frame_after(keys, chapter).runs()
   first = 2 + pictures.rows
   things = rows[first..first + chapter.nouns().size]
   column = 2 + noun_columns
@@ -183,19 +176,19 @@ const bold = Style { bold: true }
 test "dropping the wind highlights the pipe only if it was singing" {
   from_ship = Style { bold: true, color: :cyan }
   ship: List<Style> = [Style { bold: true, color: :yellow }, plain, plain, plain, plain]
-  expect thing_styles(organ.chapter, "rw\rdw\r") == [ship, [from_ship, plain, plain, plain, plain]]
-  expect thing_styles(organ.chapter, "rw\rsp\rdw\r")
+  expect thing_styles("rw\rdw\r", organ.chapter) == [ship, [from_ship, plain, plain, plain, plain]]
+  expect thing_styles("rw\rsp\rdw\r", organ.chapter)
     == [ship, [from_ship, plain, from_ship, plain, plain]]
 }
 
 test "a spill that changes nothing is told, and highlights nothing" {
   keys = "rw\rrs\rsp\rss\r"
-  expect thing_styles(organ.chapter, keys) == [List.filled(5, plain), List.filled(5, plain)]
-  expect halves(frame_after(organ.chapter, keys))[0].contains("≈ The concert hall spills in.")
+  expect thing_styles(keys, organ.chapter) == [List.filled(5, plain), List.filled(5, plain)]
+  expect halves(frame_after(keys, organ.chapter))[0].contains("≈ The concert hall spills in.")
 }
 
 test "starting over highlights nothing" {
-  expect thing_styles(organ.chapter, "rw\rx") == [List.filled(5, plain), List.filled(5, plain)]
+  expect thing_styles("rw\rx", organ.chapter) == [List.filled(5, plain), List.filled(5, plain)]
 }
 
 test "whatever a command does, just the things that it changed are highlighted" {
@@ -213,7 +206,7 @@ test "whatever a command does, just the things that it changed are highlighted" 
       )
       if not tried.add((meant, changed)) { continue }
 
-      for side, styles in thing_styles(chapter, keys_for(node.path + [command])) {
+      for side, styles in thing_styles(keys_for(node.path + [command]), chapter) {
         for at, noun in nouns {
           is_spilled =
             meant[1 - side] is some(other) and other.spills.any(fact => fact.noun == noun)
@@ -231,13 +224,13 @@ test "whatever a command does, just the things that it changed are highlighted" 
 }
 
 test "a trade is told as it was read, before either dream changed" {
-  [left, right] = halves(frame_after(dawn.chapter, "pl\r"))
+  [left, right] = halves(frame_after("pl\r", dawn.chapter))
   expect left.contains("line a tune that wants a chorus") and left.contains("She throws the rope")
   expect right.contains("line a rope, tied to the curtain") and right.contains("He passes the tune")
 }
 
 test "undo brings back a spill's story and its colors" {
   detour = each("rs\ru", "xu", "rs\rxrs\ruuu")
-  expect frame_after(organ.chapter, "rw\r{detour}").runs()
-    == frame_after(organ.chapter, "rw\r").runs()
+  expect frame_after("rw\r{detour}", organ.chapter).runs()
+    == frame_after("rw\r", organ.chapter).runs()
 }

@@ -1,26 +1,10 @@
-import ./app { App }
 import ./book
 import ./chapters/fog
 import ./chapters/tuning
 import ./model
 import ./night { Chapter }
-import ./testing/keystrokes { keys_for, two_star_win, wake_ivo }
-import ./view
-
-const down = "\x1b[B"
-const up = "\x1b[A"
-const page_down = "\x1b[6~"
-const page_up = "\x1b[5~"
-
-fn press(edit session: ui.Session, edit app: App, keys: Str) -> Text {
-  session.send_keys(keys, uses_alt: false)
-  session.render((edit provider) => with ui.View = edit provider { view.show(edit app) }).text()
-}
-
-fn screen_after(keys: Str, chapter: Chapter = tuning.chapter, size: (Int, Int) = (80, 24)) -> Text {
-  var app = App([chapter]), session = ui.Session.new(size)
-  press(edit session, edit app, "\r{keys}")
-}
+import ./testing/keystrokes { down, keys_for, page_down, page_up, two_star_win, up, wake_ivo }
+import ./testing/player { Player, frame_after, key_help_after, screen_after }
 
 // Returns the rows that have words in them, with single spaces and no scroll bar.
 fn rows_of(screen: Str) -> List<Text> {
@@ -30,14 +14,14 @@ fn rows_of(screen: Str) -> List<Text> {
 
 // On 100 columns, each of these stories is one row. This leaves out the key help.
 fn journal_after(keys: Str, chapter: Chapter = tuning.chapter) -> List<Text> {
-  var rows = rows_of(screen_after("{keys}\t", chapter, (100, 26)))
+  var rows = rows_of(frame_after("{keys}\t", chapter, (100, 26)).text())
   _ = rows.pop()
   rows
 }
 
 test "the key help offers the journal, and is never cut short" {
-  screen = screen_after(each("", "t", "?", "?\x7f", "!", "!\x7fc", wake_ivo, two_star_win))
-  expect screen.lines()[23].trim().ends_with("tab journal  escape chapters")
+  keys = each("", "t", "?", "?\x7f", "!", "!\x7fc", wake_ivo, two_star_win)
+  expect key_help_after(keys).ends_with("tab journal  escape chapters")
 }
 
 test "a suggestion, or a line that wasn't said, adds nothing" {
@@ -111,9 +95,9 @@ test "the journal scrolls both ways, and opens at the top each time" {
   expect screen_after("{opened}{on}") != screen_after(opened)
   expect screen_after("{opened}{on}{back}") == screen_after(opened)
 
-  var app = App([tuning.chapter]), session = ui.Session.new((80, 24))
-  _ = press(edit session, edit app, "\r{opened}{on}")
-  expect press(edit session, edit app, "\t\t") == screen_after(opened)
+  var player = Player.in_chapter()
+  _ = player.press("\r{opened}{on}")
+  expect player.press("\t\t") == screen_after(opened)
 }
 
 // Returns keys that find each of a chapter's stories, and start over after each.
@@ -135,11 +119,11 @@ fn keys_to_every_story(chapter: Chapter) -> Text {
 test "with every story found, scrolling shows each one whole on 80 by 24, beside its teller" {
   set_time_limit(120s)
   chapter = book.chapters[each(0..book.chapters.size)]
-  var app = App([chapter]), session = ui.Session.new((80, 24)), seen = List<Text>()
-  var screen = press(edit session, edit app, "\r{keys_to_every_story(chapter)}\t")
+  var player = Player.in_chapter(chapter), seen = List<Text>()
+  var screen = player.press("\r{keys_to_every_story(chapter)}\t")
   while seen.last() != screen {
     seen.push(screen)
-    screen = press(edit session, edit app, down)
+    screen = player.press(down)
   }
 
   words = rows_of(seen.join("\n")).join(" ")
@@ -147,7 +131,7 @@ test "with every story found, scrolling shows each one whole on 80 by 24, beside
   expect chapter.hall.meanings.all(meaning => words.contains("Ivo's hall: {meaning.story}"))
 
   // The page keys skip no row.
-  var pages = press(edit session, edit app, "\t\t")
-  for _ in 0..6 { pages.add("\n{press(edit session, edit app, page_down)}") }
+  var pages = player.press("\t\t")
+  for _ in 0..6 { pages.add("\n{player.press(page_down)}") }
   expect Set.of(rows_of(pages)) == Set.of(rows_of(seen.join("\n")))
 }

@@ -1,76 +1,68 @@
-import ./app { Entry }
 import ./book
-import ./testing/keystrokes { one_star_win, two_star_win, wake_ivo }
+import ./chapters/tuning
+import ./night { Chapter }
+import ./testing/keystrokes { down, end, home, one_star_win, two_star_win, up, wake_ivo }
+import ./testing/player { Player, key_help_after, screen_after }
 
-fn press(edit session: ui.Session, edit app: App, keys: Str) -> Text {
-  session.send_keys(keys, uses_alt: false)
-  session.render((edit provider) => with ui.View = edit provider { show(edit app) }).text()
-}
-
-// Returns the text on the screen after these keys, in a book that has the first chapter twice.
-fn screen_after(keys: Str) -> Text {
-  var again = book.chapters[0]
-  again.title = "Encore"
-  var app = App([book.chapters[0], again]), session = ui.Session.new((80, 24))
-  press(edit session, edit app, keys)
+// Returns the screen after these keys, which begin at the list and not in a chapter.
+fn from_list(keys: Str) -> Text {
+  var player = Player.at_list()
+  player.press(keys)
 }
 
 test "the list opens any chapter" {
-  expect screen_after("").contains("Two Sleepers, One Dream")
-  expect screen_after("\r").contains("Tuning Up ·")
-  expect screen_after("\x1b[B\r").contains("Encore ·")
+  expect from_list("").contains("Two Sleepers, One Dream")
+  expect from_list("\r").contains("Tuning Up ·")
+  expect from_list("{down}\r").contains("Clearing the Bar ·")
 }
 
 test "a chapter is as it was left" {
-  expect screen_after("\rtb\r\x1b").contains("dreaming")
-  expect screen_after("\rtb\r\x1b\x1b[B\rtc\r\x1b\x1b[A\r") == screen_after("\rtb\r")
+  expect from_list("\rtb\r\x1b").contains("dreaming")
+  expect from_list("\rtb\r\x1b{down}\rtc\r\x1b{up}\r") == from_list("\rtb\r")
 }
 
-test "after an ending, Enter goes on to the next chapter, and then to the list" {
-  expect screen_after("\r{two_star_win}").contains("just like applause")
-  expect screen_after("\r{two_star_win}\r").contains("Encore ·")
-  expect screen_after("\r{two_star_win}\r{two_star_win}\r").count("★★ perfect peace") == 2
+test "after a win, Enter goes on to the next chapter, and after the last one to the list" {
+  var player = Player.at_list([tuning.chapter, Chapter { ..tuning.chapter, title: "Encore" }])
+  expect player.press("\r{two_star_win}").contains("just like applause")
+  expect player.press("\r").contains("Encore ·")
+  expect player.press("{two_star_win}\r").count("★★ perfect peace") == 2
 }
 
 test "an ending says whether there's a quieter way" {
-  expect screen_after("\r{two_star_win}").contains("1 stir. There's no quieter way.")
-  expect screen_after("\rsb\r{two_star_win}").contains("2 stirs. It can be done with 1.")
-  expect screen_after("\rsb\r{two_star_win}\x1b").contains("★ at peace")
+  expect screen_after(two_star_win).contains("1 stir. There's no quieter way.")
+  expect screen_after("sb\r{two_star_win}").contains("2 stirs. It can be done with 1.")
+  expect screen_after("sb\r{two_star_win}\x1b").contains("★ at peace")
 }
 
 test "the Enter that goes on doesn't also say a command that was left waiting" {
-  waiting = "\x1b[B\rsb"
-  expect screen_after("{waiting}\x1b\r") == screen_after(waiting)
-  expect screen_after("{waiting}\x1b\x1b[A\r{two_star_win}\r") == screen_after(waiting)
+  waiting = "{down}\rsb"
+  expect from_list("{waiting}\x1b\r") == from_list(waiting)
+  expect from_list("{waiting}\x1b{up}\r{two_star_win}\r") == from_list(waiting)
 }
 
 test "the list says when someone has woken, until that's undone" {
-  woken = "\r{wake_ivo}"
-  expect screen_after("{woken}\x1b").contains("awake")
-  expect not screen_after("{woken}u\x1b").contains("awake")
+  expect screen_after("{wake_ivo}\x1b").contains("awake")
+  expect not screen_after("{wake_ivo}u\x1b").contains("awake")
 }
 
 test "a chapter that has ended takes no more words, and only a win goes on" {
-  woken = "\r{wake_ivo}"
-  expect screen_after("{woken}tb\r") == screen_after(woken)
-  expect screen_after("\r{two_star_win}tb?\x7f\x7f") == screen_after("\r{two_star_win}")
+  expect screen_after("{wake_ivo}tb\r") == screen_after(wake_ivo)
+  expect screen_after("{two_star_win}tb?\x7f\x7f") == screen_after(two_star_win)
 }
 
 test "! does nothing in the list" {
-  before = each("", "\x1b[B", "\rstrike\x1b")
+  before = each("", down, "\rstrike\x1b")
   after = each("", "\r")
-  expect screen_after("{before}!{after}") == screen_after("{before}{after}")
+  expect from_list("{before}!{after}") == from_list("{before}{after}")
 }
-
-fn key_help_after(keys: Str) -> Text { screen_after("\r{keys}").lines()[23].trim() }
 
 test "! is ignored in the journal, and then replaces the line that was typed" {
   typed = "strike\t!\t"
-  expect screen_after("\r{typed}").contains("> strike   ")
+  expect screen_after(typed).contains("> strike   ")
   expect key_help_after(typed)
     == "enter say  backspace erase  ? hint  ! story  tab journal  escape chapters"
-  expect screen_after("\r{typed}!").contains("> take the bow   ")
-  expect screen_after("\r{typed}!\x7fc\r").contains("You whisper, “take the chord.”")
+  expect screen_after("{typed}!").contains("> take the bow   ")
+  expect screen_after("{typed}!\x7fc\r").contains("You whisper, “take the chord.”")
 }
 
 test "the key help has ! wherever it has ?, until the chapter ends" {
@@ -86,12 +78,12 @@ test "the key help leaves out ? and ! after a command that was typed, even in pa
 
 test "after a waking, u is a letter until what was typed is gone" {
   typed = "{wake_ivo}zu"
-  screen = screen_after("\r{typed}")
+  screen = screen_after(typed)
   expect screen.contains("Ivo sits up in the dark") and screen.contains("> zu")
   expect key_help_after(typed) == "backspace erase  ? hint  tab journal  escape chapters"
 
-  undone = screen_after("\r{typed}{each("\x7f\x7f", "\r")}u")
-  expect undone == screen_after("\rsb\rsb\r") and undone.contains("●●○")
+  undone = screen_after("{typed}{each("\x7f\x7f", "\r")}u")
+  expect undone == screen_after("sb\rsb\r") and undone.contains("●●○")
 }
 
 test "after a win, the key help has Backspace in place of u and x while something is typed" {
@@ -103,13 +95,13 @@ test "after a win, the key help has Backspace in place of u and x while somethin
 
 test "a win can be undone or started over, and its stars stay" {
   after = each("u", "x", "x{wake_ivo}")
-  expect not screen_after("\r{two_star_win}{after}").contains("just like applause")
+  expect not screen_after("{two_star_win}{after}").contains("just like applause")
 
   // Striking the bow finds one more story.
   count = if after.contains("sb") { "12 of 13" } else { "11 of 13" }
-  expect screen_after("\r{two_star_win}{after}\x1b")
-    == screen_after("\r{two_star_win}\x1b").replace("11 of 13", count)
-  expect screen_after("\r{two_star_win}xu") == screen_after("\r{two_star_win}")
+  expect screen_after("{two_star_win}{after}\x1b")
+    == screen_after("{two_star_win}\x1b").replace("11 of 13", count)
+  expect screen_after("{two_star_win}xu") == screen_after(two_star_win)
 }
 
 // Returns what follows each chapter's title in the list.
@@ -121,57 +113,52 @@ fn results(screen: Str) -> List<Text> {
 }
 
 test "a quieter win raises a chapter's stars, and no other chapter's" {
-  var app = App(book.chapters), session = ui.Session.new((80, 24))
-  first = press(edit session, edit app, "\r{one_star_win}x\x1b")
+  var player = Player.at_list()
+  first = player.press("\r{one_star_win}x\x1b")
   expect results(first) == ["★ at peace  12 of 13", "", "", "", ""]
-  second = press(edit session, edit app, "\r{two_star_win}u\x1b")
+  second = player.press("\r{two_star_win}u\x1b")
   expect results(second) == ["★★ perfect peace  12 of 13", "", "", "", ""]
 }
 
 test "the list shows each count above zero, which undo and starting over don't lower" {
-  var app = App(book.chapters), session = ui.Session.new((80, 24))
-  expect results(press(edit session, edit app, "\rsc\r?\x1b")) == ["dreaming", "", "", "", ""]
-  played = press(edit session, edit app, "\rutb\rtc\r\x1b")
+  var player = Player.at_list()
+  expect results(player.press("\rsc\r?\x1b")) == ["dreaming", "", "", "", ""]
+  played = player.press("\rutb\rtc\r\x1b")
   expect results(played) == ["dreaming   3 of 13", "", "", "", ""]
-  undone = press(edit session, edit app, "\r{each("uu", "x")}sp\x1b")
+  undone = player.press("\r{each("uu", "x")}sp\x1b")
   expect results(undone) == ["3 of 13", "", "", "", ""]
 }
 
 test "the longest title fits in the list beside its stars and its count" {
-  var app = App(book.chapters), session = ui.Session.new((80, 24))
-  screen = press(edit session, edit app, "\x1b[B\x1b[B\r{"?\r".repeat(11)}\x1b")
+  var player = Player.at_list()
+  screen = player.press("{down}{down}\r{"?\r".repeat(11)}\x1b")
   expect screen.contains("Catch and Release  ★★ perfect peace  18 of 22")
 }
 
 test "a noisier win is rated in its own ending, and doesn't lower the list's stars" {
-  keys = "\r{two_star_win}x{one_star_win}"
+  keys = "{two_star_win}x{one_star_win}"
   expect screen_after(keys).contains(" ★ 2 stirs. It can be done with 1.")
   expect screen_after("{keys}\x1b").contains("★★ perfect peace")
 }
 
 test "every screen can say Not saved, and that hides nothing" {
-  var app = App(book.chapters), session = ui.Session.new((80, 24))
-  keys = each("", "\x1b[B\x1b[B\rcs\r?", "\rtb\r\t", "\r{two_star_win}", "\r{wake_ivo}")
-  saved = press(edit session, edit app, keys)
-  app.is_saved = false
-  (before, after) = press(edit session, edit app, "").cut_text("Not saved")
+  var player = Player.at_list()
+  keys = each("", "{down}{down}\rcs\r?", "\rtb\r\t", "\r{two_star_win}", "\r{wake_ivo}")
+  saved = player.press(keys)
+  player.app.is_saved = false
+  (before, after) = player.press("").cut_text("Not saved")
   expect after is some(rest) and "{before}{rest}".words().list() == saved.words().list()
 }
 
 // Returns the app after these keys, and the one that its moves bring back.
 fn left_and_resumed(keys: Str) -> (App, App) {
-  var app = App(book.chapters), session = ui.Session.new((80, 24)), entries = List<Entry>()
-  session.send_keys(keys, uses_alt: false)
-  _ = session.render((edit provider) => with ui.View = edit provider {
-    show(edit app)
-    entries.append(app.take_new_entries())
-  })
-
-  (app, App.resume(book.chapters, entries))
+  var player = Player.at_list()
+  _ = player.press(keys)
+  (player.app, App.resume(book.chapters, player.moves))
 }
 
 test "coming back selects the chapter of the last command, and not of a later undo" {
-  (_, resumed) = left_and_resumed("\x1b[F\rpg\r\x1b\x1b[A\rrw\rtake\x1b\x1b[F\r{each("u", "x")}")
+  (_, resumed) = left_and_resumed("{end}\rpg\r\x1b{up}\rrw\rtake\x1b{end}\r{each("u", "x")}")
   expect resumed.screen == :contents and resumed.selected == 3
   expect resumed.plays[3].draft.is_empty()
 }
@@ -194,8 +181,8 @@ test "after any keys, the moves bring back every chapter's game, stars and journ
     "u",
     "x",
     "\t",
-    "\x1b\x1b[B\r",
-    "\x1b\x1b[H\r",
+    "\x1b{down}\r",
+    "\x1b{home}\r",
   ]
   (left, resumed) = left_and_resumed(choices.map(choice => keys[choice % keys.size]).join(""))
   for at, play in left.plays {
@@ -209,15 +196,15 @@ test "after any keys, the moves bring back every chapter's game, stars and journ
 fn pasted(text: Str) -> Text { "\x1b[200~{text}\x1b[201~" }
 
 test "a paste fills the line, and says nothing until Enter" {
-  var app = App(book.chapters), session = ui.Session.new((80, 24))
-  waiting = press(edit session, edit app, "\x1b[F\x1b[A\rrw\r{pasted("raise the key!\n")}")
+  var player = Player.at_list()
+  waiting = player.press("{end}{up}\rrw\r{pasted("raise the key!\n")}")
   expect waiting.contains("> raise the key") and waiting.contains("“raise the wind.”")
-  expect press(edit session, edit app, "\r").contains("“raise the key.”")
+  expect player.press("\r").contains("“raise the key.”")
 
-  screen = press(edit session, edit app, pasted("undo?\tx"))
+  screen = player.press(pasted("undo?\tx"))
   expect screen.contains("> undo x   ") and screen.contains("“raise the key.”")
-  _ = press(edit session, edit app, "\x1b{pasted("q\n")}")
-  expect app.screen == :contents and not session.has_quit()
+  _ = player.press("\x1b{pasted("q\n")}")
+  expect player.app.screen == :contents and not player.session.has_quit()
 }
 
 // Each is a piece of a paste, and the typing that it counts as.
@@ -260,15 +247,16 @@ test "on any screen, a paste does nothing but add its letters and spaces to the 
 ) {
   set_time_limit(120s)
   chosen = choices.map(choice => pieces[choice % pieces.size])
-  var app = App([book.chapters[0]]), session = ui.Session.new((80, 24))
-  _ = press(edit session, edit app, each(places))
-  var expected = copy app
-  if app.screen is :chapter {
+  var player = Player.at_list([tuning.chapter])
+  _ = player.press(each(places))
+  var expected = copy player.app
+  moves = player.moves
+  if player.app.screen is :chapter {
     for key in chosen.map(piece => piece.1).join("").chars { expected.plays[0].type_key(key) }
   }
 
-  _ = press(edit session, edit app, pasted(chosen.map(piece => piece.0).join("")))
-  expect app == expected and not session.has_quit()
+  _ = player.press(pasted(chosen.map(piece => piece.0).join("")))
+  expect player.app == expected and player.moves == moves and not player.session.has_quit()
 }
 
 // Terminals send each of these keys in two ways.
@@ -282,9 +270,8 @@ table TwoWayKey | usual: Str | other: Str {
 
 test "a key does the same on every screen, whichever way the terminal sends it" {
   key = each(TwoWayKey.all)
-  before =
-    each("", "\x1b[B", "\r", "\rt", "\rtb", "\r?", "\rz", "\r{wake_ivo}?", "\r{two_star_win}")
-  expect screen_after("{before}{key.other}\r") == screen_after("{before}{key.usual}\r")
+  before = each("", down, "\r", "\rt", "\rtb", "\r?", "\rz", "\r{wake_ivo}?", "\r{two_star_win}")
+  expect from_list("{before}{key.other}\r") == from_list("{before}{key.usual}\r")
 }
 
 type Extent = Int where 0 <= it <= 130
@@ -295,11 +282,8 @@ test "any keys can be pressed on a terminal of any size" (
   choices: List<u8>,
 ) {
   keys = "\r\r\rtsbpcux?!\x7f\x1bé7 \t".char_list()
-  var app = App([book.chapters[0]]), session = ui.Session.new((columns, rows))
-  for choice in choices {
-    session.send_keys("{keys[choice % keys.size]}", uses_alt: false)
-  }
-
-  _ = session.render((edit provider) => with ui.View = edit provider { show(edit app) })
-  expect not session.has_quit()
+  var player = Player.at_list([tuning.chapter], (columns, rows))
+  for choice in choices { player.send("{keys[choice % keys.size]}") }
+  _ = player.frame()
+  expect not player.session.has_quit()
 }
