@@ -5,27 +5,8 @@ import ./chapters/tuning
 import ./model
 import ./night { Chapter, Outcome }
 import ./testing/keystrokes { initials, keys_to, two_star_win, wake_ivo }
-
-fn render(edit session: ui.Session, edit play: Play) -> Text {
-  session.render((edit provider) => with ui.View = edit provider { show(edit play) }).text()
-}
-
-// Returns the text of a chapter's screen after these keys are typed.
-fn screen_after(keys: Str, chapter: Chapter = tuning.chapter) -> Text {
-  var play = Play(chapter), session = ui.Session.new((80, 23))
-  session.send_keys(keys)
-  render(edit session, edit play)
-}
-
-fn game_after(keys: Str, chapter: Chapter) -> Game {
-  var play = Play(chapter), session = ui.Session.new((80, 23))
-  session.send_keys(keys)
-  _ = render(edit session, edit play)
-  play.game
-}
-
-fn prompt_after(keys: Str, chapter: Chapter = tuning.chapter) -> Text {
-  screen_after(keys, chapter).lines()[22].trim()
+import ./testing/player {
+  Player, above_key_help, game_after, play_after, prompt_after, prompt_of, screen_after,
 }
 
 test "two letters make a command, which is shown in full, and nothing happens until Enter" {
@@ -34,7 +15,7 @@ test "two letters make a command, which is shown in full, and nothing happens un
   expect prompt_after("TB") == "> TB → take the bow   Press Enter to say it."
   expect prompt_after("take the bow") == "> take the bow   Press Enter to say it."
   expect screen_after("tb").contains("lying across a chair")
-  expect game_after("t\r", tuning.chapter) == Game(tuning.chapter)
+  expect game_after("t\r") == Game(tuning.chapter)
 }
 
 test "either spelling will do, and capitals and extra spaces don't matter" {
@@ -133,26 +114,32 @@ test "a whole command is said, whatever punctuation follows it" (
   expect game_after("?\r{line}{punctuation}\r", chapter) == expected
 }
 
+// After a win, Enter leads to the list, and it takes another to come back.
+fn enter_and_stay(ending: Outcome) -> Str {
+  if ending is :at_peace { "\r\r" } else { "\r" }
+}
+
 test "a command that's typed after a chapter has ended changes nothing" {
   set_time_limit(120s)
   chapter = book.chapters[each(0..book.chapters.size)]
   ending = each(Outcome.woken, :at_peace)
-  var play = Play(chapter), session = ui.Session.new((80, 23))
-  session.send_keys(keys_to(ending, chapter))
-  screen = render(edit session, edit play)
-  ended = play.game
+  var player = Player.in_chapter(chapter)
+  screen = player.press(keys_to(ending, chapter))
+  ended = player.play().game
   expect ended.outcome() == ending
 
+  enter = enter_and_stay(ending)
   for (line, _) in model.spellings(chapter) {
-    session.send_keys("{line}\r{line.upper_ascii()}\r")
-    expect render(edit session, edit play) == screen and play.game == ended
+    expect player.press("{line}{enter}{line.upper_ascii()}{enter}") == screen
+    expect player.play().game == ended
   }
 }
 
 test "after an ending, u and x work only when nothing is typed" {
-  ended = keys_to(each(Outcome.woken, :at_peace), organ.chapter)
+  ending = each(Outcome.woken, :at_peace)
+  ended = keys_to(ending, organ.chapter)
   key = each("u", "x")
-  for untyped in [" ", "7", "so\r", "so\x7f\x7f"] {
+  for untyped in [" ", "7", "so{enter_and_stay(ending)}", "so\x7f\x7f"] {
     expect screen_after("{ended}{untyped}{key}", organ.chapter)
       == screen_after("{ended}{key}", organ.chapter)
   }
@@ -167,10 +154,10 @@ test "a line shows its end beside every ending, and hides nothing" {
   chapter = book.chapters[each(0..book.chapters.size)]
   ended = keys_to(each(Outcome.woken, :at_peace), chapter)
   for keys in [ended, "{ended}?"] {
-    before = screen_after(keys, chapter)
+    before = above_key_help(screen_after(keys, chapter))
     for start in ["", "a".repeat(100), "語".repeat(100)] {
-      after = screen_after("{keys}{start}end", chapter)
-      expect after.starts_with(before.trim_end()) and after.trim_end().ends_with("end")
+      after = above_key_help(screen_after("{keys}{start}end", chapter))
+      expect after.starts_with(before) and after.ends_with("end")
     }
   }
 }
@@ -196,7 +183,7 @@ test "a letter that follows another only adds to the line, which shows" (
 ) {
   set_time_limit(120s)
   (keys, line) = (tuning_keys(outcome), "n{drawn_from(letters, choices)}ux")
-  expect game_after("{keys}{line}", tuning.chapter) == game_after(keys, tuning.chapter)
+  expect game_after("{keys}{line}") == game_after(keys)
   expect prompt_after("{keys}{line}").contains(line.last_bytes(30))
 }
 
@@ -276,7 +263,7 @@ test "! still asks after part of a command, but not once a typed noun finishes i
 test "u and x are letters, unless nothing has been typed" {
   key = each("u", "x", "U", "X")
   expect prompt_after("tb\rt{key}").starts_with("> t{key} ")
-  expect game_after("tb\rt{key}", tuning.chapter) == game_after("tb\r", tuning.chapter)
+  expect game_after("tb\rt{key}") == game_after("tb\r")
 
   untyped = each(" ", "t\x7f", "?", "? ", "take?", "?\x7f", "?\x7f ", "?\x7fp\x7f")
   expect screen_after("tb\r{untyped}{key}") == screen_after("")
@@ -328,32 +315,27 @@ test "? fills in a command, or says how far to undo" {
 }
 
 // Follows story hints, and returns the initials of the commands that were said.
-fn follow_story_hints(edit session: ui.Session, edit play: Play, count: Int) -> Text {
+fn follow_story_hints(edit player: Player, count: Int) -> Text {
   var said = List<Text>()
   for _ in 0..count {
-    session.send_keys("!\r")
-    _ = render(edit session, edit play)
-    heard = play.game.now.heard else panic("a command was suggested")
+    _ = player.press("!\r")
+    heard = player.play().game.now.heard else panic("a command was suggested")
     said.push(initials(heard.command))
   }
 
   said.join(" ")
 }
 
-fn tally_after(keys: Str, chapter: Chapter = tuning.chapter) -> Text {
-  var play = Play(chapter), session = ui.Session.new((80, 23))
-  session.send_keys(keys)
-  _ = render(edit session, edit play)
-  play.journal.tally(chapter)
-}
+fn tally_after(keys: Str) -> Text { play_after(keys).journal.tally(tuning.chapter) }
 
 test "seven story hints win the first chapter, and find all of its stories" {
   expect prompt_after("!") == "> take the bow   Try this. Press Enter to say it."
   expect tally_after("!") == "0 of 13"
 
-  var play = Play(tuning.chapter), session = ui.Session.new((80, 23))
-  expect follow_story_hints(edit session, edit play, 7) == "tb tc sb sp tp sc tb"
-  expect play.game.stars() == 2 and play.journal.tally(tuning.chapter) == "13 of 13"
+  var player = Player.in_chapter()
+  expect follow_story_hints(edit player, 7) == "tb tc sb sp tp sc tb"
+  expect player.play().game.stars() == 2
+    and player.play().journal.tally(tuning.chapter) == "13 of 13"
 
   won = "!\r".repeat(7)
   expect screen_after("{won}!") == screen_after(won)
@@ -377,15 +359,14 @@ test "after a win, ! leads to the stories that ? passed by" {
 
 test "! says to start over when the missing story has been left behind" {
   keys = "tl sb cb ch rw sh cb xtl sb cb ch rl rw sh tw take!".replace(" ", "\r")
-  var play = Play(fog.chapter), session = ui.Session.new((80, 23))
-  session.send_keys(keys)
-  screen = render(edit session, edit play)
-  expect screen.lines()[22].trim() == "> …   No new story this way. Start over with x."
-  expect play.journal.tally(fog.chapter) == "15 of 16"
+  var player = Player.in_chapter(fog.chapter)
+  screen = player.press(keys)
+  expect prompt_of(screen) == "> …   No new story this way. Start over with x."
+  expect player.play().journal.tally(fog.chapter) == "15 of 16"
 
-  session.send_keys("x")
-  expect follow_story_hints(edit session, edit play, 2) == "ch sh"
-  expect play.journal.tally(fog.chapter) == "16 of 16"
+  player.send("x")
+  expect follow_story_hints(edit player, 2) == "ch sh"
+  expect player.play().journal.tally(fog.chapter) == "16 of 16"
 }
 
 test "a suggestion from ! takes every key as one from ? does" {
@@ -433,12 +414,13 @@ type Step = say(u8) | follow_hint | follow_story_hint | undo | start_over
 type Steps = List<Step> where it.size <= 30
 
 // Takes the steps, and undoes until there's a prompt. Returns each command that was heard.
-fn take_steps(edit session: ui.Session, edit play: Play, steps: Steps) -> List<model.Said> {
-  commands = play.game.chapter.commands()
+fn take_steps(edit player: Player, steps: Steps) -> List<model.Said> {
+  commands = player.play().game.chapter.commands()
   var history = List<model.Said>()
   for step in steps {
-    (before, turns) = (model.position_of(play.game.now.night), play.game.past.size)
-    session.send_keys(match step {
+    (before, turns) =
+      (model.position_of(player.play().game.now.night), player.play().game.past.size)
+    _ = player.press(match step {
       :say(choice) => "{commands[choice % commands.size]}\r"
       :follow_hint => "?\r"
       :follow_story_hint => "!\r"
@@ -446,14 +428,15 @@ fn take_steps(edit session: ui.Session, edit play: Play, steps: Steps) -> List<m
       :start_over => "x"
     })
 
-    _ = render(edit session, edit play)
-    if play.game.past.size > turns and play.game.now.heard is some(heard) {
+    // A step's Enter leaves a chapter that has been won.
+    if player.app.screen is :contents { _ = player.press("\r") }
+    if player.play().game.past.size > turns and player.play().game.now.heard is some(heard) {
       history.push(model.Said { before, command: heard.command })
     }
   }
 
-  play.undo()
-  while not play.has_prompt() { play.undo() }
+  _ = player.press("u")
+  while not player.play().has_prompt() { _ = player.press("u") }
   history
 }
 
@@ -461,16 +444,15 @@ test "after any play, the reminders and the stories are the model's" (number: u8
   set_time_limit(120s)
   chapter = book.chapters[number % book.chapters.size]
   commands = chapter.commands()
-  var play = Play(chapter), session = ui.Session.new((80, 23))
-  history = take_steps(edit session, edit play, steps)
-  now = model.position_of(play.game.now.night)
+  var player = Player.in_chapter(chapter)
+  history = take_steps(edit player, steps)
+  now = model.position_of(player.play().game.now.night)
   for command in commands {
-    session.send_keys("\x7f\x7f{initials(command)}")
-    reminder =
-      render(edit session, edit play).cut_text("Last time: ").1.map(rest => "{rest.trim()}")
+    prompt = prompt_of(player.press("\x7f\x7f{initials(command)}"))
+    reminder = prompt.cut_text("Last time: ").1.map(rest => "{rest.trim()}")
     expect reminder == model.reminder(chapter, history, now, command)
-    expect play.journal.tried.has(command) == history.any(said => said.command == command)
-    for side, stories in [play.journal.ship, play.journal.hall] {
+    expect player.play().journal.tried.has(command) == history.any(said => said.command == command)
+    for side, stories in [player.play().journal.ship, player.play().journal.hall] {
       told = stories.filter(story => story.command == command).map(story => story.text)
       expect told == model.stories_told(chapter, history, side, command)
     }
@@ -479,26 +461,24 @@ test "after any play, the reminders and the stories are the model's" (number: u8
 
 // Follows story hints to the end, and starts over only when told to, or after a win.
 fn expect_hints_find_every_story(chapter: Chapter, steps: Steps) {
-  var play = Play(chapter), session = ui.Session.new((80, 23)), found = Set<model.Told>()
-  for said in take_steps(edit session, edit play, steps) {
+  var player = Player.in_chapter(chapter), found = Set<model.Told>()
+  for said in take_steps(edit player, steps) {
     found.extend(model.told_by(chapter, said.before, said.command))
   }
 
   // To ask twice in one night with the same stories would be to go around in circles.
   var asked = Set<(model.Position, Size)>()
   loop {
-    before = model.position_of(play.game.now.night)
+    before = model.position_of(player.play().game.now.night)
     expect asked.add((before, found.size))
-    session.send_keys("!")
-    screen = render(edit session, edit play)
+    screen = player.press("!")
     if screen.contains("You have found every story here.") { break }
-    if play.has_prompt() { expect found != model.every_story(chapter) }
+    if player.play().has_prompt() { expect found != model.every_story(chapter) }
 
-    starts_over = not play.has_prompt() or screen.contains("Start over with x.")
-    session.send_keys(if starts_over { "x" } else { "\r" })
-    _ = render(edit session, edit play)
-    expect play.game.outcome() != :woken
-    if play.game.now.heard is some(heard) {
+    starts_over = not player.play().has_prompt() or screen.contains("Start over with x.")
+    _ = player.press(if starts_over { "x" } else { "\r" })
+    expect player.play().game.outcome() != :woken
+    if player.play().game.now.heard is some(heard) {
       found.extend(model.told_by(chapter, before, heard.command))
     }
   }
@@ -516,15 +496,15 @@ test "after any play, story hints find every story and wake nobody" (number: u8,
 }
 
 test "the pictures move as time passes, and the game doesn't" {
-  var play = Play(book.chapters[0]), session = ui.Session.new((80, 23))
-  first = render(edit session, edit play)
-  session.advance(beat)
-  expect render(edit session, edit play) != first and play == Play(book.chapters[0])
+  var player = Player.in_chapter()
+  first = player.frame().text()
+  player.session.advance(beat)
+  expect player.frame().text() != first and player.play() == Play(tuning.chapter)
 }
 
 test "a small terminal loses the pictures, and keeps the meters and the wishes" {
-  var play = Play(book.chapters[0]), session = ui.Session.new(each((80, 18), (60, 23)))
-  screen = render(edit session, edit play)
+  var player = Player.in_chapter(size: each((80, 19), (60, 24)))
+  screen = player.frame().text()
   expect not screen.contains("( -.- )")
   expect screen.count("fast asleep") == 2 and screen.count("Wish:") == 2
 }

@@ -57,6 +57,8 @@ pub fn Player.play(self) -> read Play { @app.plays[@app.selected] }
 
 pub fn prompt_of(screen: Str) -> Text { screen.lines()[prompt_row].trim() }
 
+pub fn above_key_help(screen: Str) -> Text { screen.lines()[..key_help_row].join("\n").trim_end() }
+
 // Each function below opens a chapter in a new game, and presses the keys there.
 
 pub fn frame_after(
