@@ -7,24 +7,11 @@ import settings
 import tasks
 import extra/tui
 
-// Plays the program's output on `screen`, which is a terminal emulator, until that shows `text`.
-fn wait_for(terminal: net.Conn, edit screen: tui.Pane, text: Str) {
-  // The pictures never stop moving, so the time limit is on the whole wait.
-  deadline = Clock.monotonic() + 10s
-  while not screen.frame(0).text().contains(text) {
-    left = deadline - Clock.monotonic()
-    output = if left > 0s {
-      tasks.limit_waits(left, () => terminal.next()) catch _ { none }
-    } else {
-      none
-    }
-
-    _ = screen.push(output else panic("it didn't show {text}, but {screen.frame(0).text()}"))
-  }
-}
+// A running copy of the game. `screen` is a terminal emulator, which its output is played on.
+type Program { child: exec.Child, screen: tui.Pane }
 
 // The save is in the script's own folder, so the player's is never touched.
-fn start() -> exec.Child {
+fn start() -> Program {
   program = settings.text("PROGRAM") else panic("PROGRAM isn't set")
   options = exec.Start {
     input: :terminal,
@@ -36,70 +23,83 @@ fn start() -> exec.Child {
   }
 
   :started(child) = exec.start("{program} --save night", options) else panic("it didn't start")
-  child
+  Program { child, screen: tui.Pane.new(80, 24, 0) }
+}
+
+fn Program.terminal(self) -> net.ConnId {
+  Exec.stream(@child, :input) else panic("it has no terminal")
+}
+
+fn Program.press(self, keys: Str) { @terminal().add(keys.bytes) }
+
+fn Program.wait_for(edit self, text: Str) {
+  // The pictures never stop moving, so the time limit is on the whole wait.
+  deadline = Clock.monotonic() + 10s
+  while not @screen.frame(0).text().contains(text) {
+    left = deadline - Clock.monotonic()
+    output = if left > 0s {
+      tasks.limit_waits(left, () => @terminal().next()) catch _ { none }
+    } else {
+      none
+    }
+
+    _ = @screen.push(output else panic("it didn't show {text}, but {@screen.frame(0).text()}"))
+  }
 }
 
 fn play_and_quit() {
-  child = start()
-  terminal = Exec.stream(child, :input) else panic("it has no terminal")
-  var screen = tui.Pane.new(80, 24, 0)
-  wait_for(terminal, edit screen, "Two Sleepers")
-  terminal.add("\rtb\r".bytes)
-  wait_for(terminal, edit screen, "picks up the bow")
-  terminal.add("Strike{" ".repeat(500)}the pitch\r".bytes)
-  wait_for(terminal, edit screen, "You whisper, “strike the pitch.”")
-  terminal.add("\x1b[200~{"undo it!\n".repeat(100_000)}end\x1b[201~".bytes)
-  wait_for(terminal, edit screen, "undo it undo it end")
+  var game = start()
+  game.wait_for("Two Sleepers")
+  game.press("\rtb\r")
+  game.wait_for("picks up the bow")
+  game.press("Strike{" ".repeat(500)}the pitch\r")
+  game.wait_for("You whisper, “strike the pitch.”")
+  game.press("\x1b[200~{"undo it!\n".repeat(100_000)}end\x1b[201~")
+  game.wait_for("undo it undo it end")
 
   // This plays the last and longest chapter by its hints.
-  terminal.add("\x1b".bytes)
-  wait_for(terminal, edit screen, "Two Sleepers")
-  terminal.add("\x1b[F\r{"?\r".repeat(13)}".bytes)
-  wait_for(terminal, edit screen, "There is only one dream now")
-  terminal.add("\x1bq".bytes)
+  game.press("\x1b")
+  game.wait_for("Two Sleepers")
+  game.press("\x1b[F\r{"?\r".repeat(13)}")
+  game.wait_for("There is only one dream now")
+  game.press("\x1bq")
 
   // Read to the end, since it can't end while the terminal's buffer is full.
-  while tasks.limit_waits(10s, () => terminal.next()) is not none {}
-  if not exec.wait_for_end(child) is :exited(0) { panic("it didn't end cleanly") }
+  while tasks.limit_waits(10s, () => game.terminal().next()) is not none {}
+  if not exec.wait_for_end(game.child) is :exited(0) { panic("it didn't end cleanly") }
 }
 
 fn check_second_copy_is_refused() {
   before = io.read("night")
-  child = start()
-  terminal = Exec.stream(child, :input) else panic("it has no terminal")
-  var screen = tui.Pane.new(80, 24, 0)
-  wait_for(terminal, edit screen, "night: it's in use")
-  if not exec.wait_for_end(child) is :exited(1) { panic("the second copy didn't exit with 1") }
+  var game = start()
+  game.wait_for("night: it's in use")
+  if not exec.wait_for_end(game.child) is :exited(1) { panic("the second copy didn't exit with 1") }
   if io.read("night") != before { panic("the second copy changed the save") }
 }
 
 // Types each of the keys into a new run, waits for the text that goes with them, and then kills it.
 fn play_and_kill(steps: [(Str, Str)]) {
-  child = start()
-  terminal = Exec.stream(child, :input) else panic("it has no terminal")
-  var screen = tui.Pane.new(80, 24, 0)
+  var game = start()
   for (keys, text) in steps {
     began = Clock.monotonic()
-    terminal.add(keys.bytes)
-    wait_for(terminal, edit screen, text)
+    game.press(keys)
+    game.wait_for(text)
     if Clock.monotonic() - began > 3s { panic("it was slow to show {text}") }
   }
 
   check_second_copy_is_refused()
-  _ = Exec.signal(child, :kill, false)
-  _ = exec.wait_for_end(child)
+  _ = Exec.signal(game.child, :kill, false)
+  _ = exec.wait_for_end(game.child)
 }
 
 // Sends SIGTERM to a new run after the mishap, and waits for it to say `complaint` and end.
 fn stop_after<E>(complaint: Str, mishap: fn() fails E) {
-  child = start()
-  terminal = Exec.stream(child, :input) else panic("it has no terminal")
-  var screen = tui.Pane.new(80, 24, 0)
-  wait_for(terminal, edit screen, "Two Sleepers")
+  var game = start()
+  game.wait_for("Two Sleepers")
   mishap()
-  _ = Exec.signal(child, :term, false)
-  wait_for(terminal, edit screen, complaint)
-  _ = exec.wait_for_end(child)
+  _ = Exec.signal(game.child, :term, false)
+  game.wait_for(complaint)
+  _ = exec.wait_for_end(game.child)
 }
 
 fn check_removed_save() {
