@@ -1,7 +1,8 @@
 import ./book
 import ./chapters/tuning
 import ./night { Chapter }
-import ./testing/keystrokes { down, end, home, one_star_win, two_star_win, up, wake_ivo }
+import ./testing/choices { chosen_from }
+import ./testing/keystrokes { down, one_star_win, two_star_win, up, wake_ivo }
 import ./testing/player { Player, key_help_after, screen_after }
 
 // Returns the screen after these keys, which begin at the list and not in a chapter.
@@ -150,115 +151,6 @@ test "every screen can say Not saved, and that hides nothing" {
   expect after is some(rest) and "{before}{rest}".words().list() == saved.words().list()
 }
 
-// Returns the app after these keys, and the one that its moves bring back.
-fn left_and_resumed(keys: Str) -> (App, App) {
-  var player = Player.at_list()
-  _ = player.press(keys)
-  (player.app, App.resume(book.chapters, player.moves))
-}
-
-test "coming back selects the chapter of the last command, and not of a later undo" {
-  (_, resumed) = left_and_resumed("{end}\rpg\r\x1b{up}\rrw\rtake\x1b{end}\r{each("u", "x")}")
-  expect resumed.screen == :contents and resumed.selected == 3
-  expect resumed.plays[3].draft.is_empty()
-}
-
-type Choices = List<u8> where it.size <= 40
-
-test "after any keys, the moves bring back every chapter's game, stars and journal" (
-  choices: Choices,
-) {
-  set_time_limit(120s)
-  keys: List<Text> = [
-    "\r",
-    two_star_win,
-    "tb\r",
-    "sb\r",
-    "tl\r",
-    "?\r",
-    "!\r",
-    "s",
-    "u",
-    "x",
-    "\t",
-    "\x1b{down}\r",
-    "\x1b{home}\r",
-  ]
-  (left, resumed) = left_and_resumed(choices.map(choice => keys[choice % keys.size]).join(""))
-  for at, play in left.plays {
-    back = resumed.plays[at]
-    expect back.game == play.game and back.journal == play.journal
-    expect back.best_stars == play.best_stars
-  }
-}
-
-// Returns the text as a terminal sends it when it's pasted.
-fn pasted(text: Str) -> Text { "\x1b[200~{text}\x1b[201~" }
-
-test "a paste fills the line, and says nothing until Enter" {
-  var player = Player.at_list()
-  waiting = player.press("{end}{up}\rrw\r{pasted("raise the key!\n")}")
-  expect waiting.contains("> raise the key") and waiting.contains("“raise the wind.”")
-  expect player.press("\r").contains("“raise the key.”")
-
-  screen = player.press(pasted("undo?\tx"))
-  expect screen.contains("> undo x   ") and screen.contains("“raise the key.”")
-  _ = player.press("\x1b{pasted("q\n")}")
-  expect player.app.screen == :contents and not player.session.has_quit()
-}
-
-// Each is a piece of a paste, and the typing that it counts as.
-const pieces: List<(Text, Text)> = [
-  ("tb", "tb"),
-  ("Strike", "Strike"),
-  ("pitch", "pitch"),
-  ("é語", "é語"),
-  ("u", "u"),
-  ("X", "X"),
-  ("q", "q"),
-  (" ", " "),
-  ("\t", " "),
-  ("\n", " "),
-  ("\r\n", " "),
-  ("\r.", " "),
-  ("\u{a0}", " "),
-  ("?", ""),
-  ("!", ""),
-  ("7", ""),
-  ("\x7f\x08", ""),
-  ("\x1b\x03\x1a", ""),
-]
-
-// These lead to the list, the journal, each kind of line and both endings.
-const places: List<Text> = [
-  "",
-  "\rtb\r\t",
-  "\rtb\r",
-  "\rtb\rs",
-  "\rtb\rz\r",
-  "\rtb\r?",
-  "\rtb\r?\x7f",
-  "\r{wake_ivo}?",
-  "\r{two_star_win}",
-]
-
-test "on any screen, a paste does nothing but add its letters and spaces to the line" (
-  choices: Choices,
-) {
-  set_time_limit(120s)
-  chosen = choices.map(choice => pieces[choice % pieces.size])
-  var player = Player.at_list([tuning.chapter])
-  _ = player.press(each(places))
-  var expected = copy player.app
-  moves = player.moves
-  if player.app.screen is :chapter {
-    for key in chosen.map(piece => piece.1).join("").chars { expected.plays[0].type_key(key) }
-  }
-
-  _ = player.press(pasted(chosen.map(piece => piece.0).join("")))
-  expect player.app == expected and player.moves == moves and not player.session.has_quit()
-}
-
 // Terminals send each of these keys in two ways.
 table TwoWayKey | usual: Str | other: Str {
   backspace     | "\x7f"     | "\x08"
@@ -283,7 +175,7 @@ test "any keys can be pressed on a terminal of any size" (
 ) {
   keys = "\r\r\rtsbpcux?!\x7f\x1bé7 \t".char_list()
   var player = Player.at_list([tuning.chapter], (columns, rows))
-  for choice in choices { player.send("{keys[choice % keys.size]}") }
+  for key in chosen_from(keys, choices) { player.send("{key}") }
   _ = player.frame()
   expect not player.session.has_quit()
 }
