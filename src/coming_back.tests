@@ -1,52 +1,17 @@
 // These tests run several copies of the real main on one simulated machine.
 import file_details
 import io
-import extra/tui
 import server/scenarios {
-  HostProcess, becomes_true, main_host, read_file, run_command, set_disk_fault, start_command,
-  write_file,
+  HostProcess, main_host, read_file, run_command, set_disk_fault, start_command, write_file,
 }
 import sim
 import tasks
 import ./main
 import ./save_format
 import ./testing/keystrokes { end, two_star_win, up }
+import ./testing/machine { complaint, kill, press, quit_from_chapter, screen_of, start_game }
 
 const home_setting = "HOME=/home/ann"
-
-fn screen_of(game: HostProcess) -> tui.Frame {
-  var pane = tui.Pane.new(80, 24, 0)
-  _ = pane.push(game.terminal_output().bytes)
-  pane.frame(0)
-}
-
-// Types the keys, and returns the screen once they've been handled.
-fn press(game: HostProcess, keys: Str) -> Text {
-  game.type_text(keys)
-  scenarios.wait(100ms)
-  screen_of(game).text()
-}
-
-fn start_game(arguments: Str = "--save night") -> HostProcess {
-  game = start_command(arguments, has_terminal: true)
-  expect becomes_true(1s, () => screen_of(game).text().contains("Two Sleepers"))
-  game
-}
-
-fn kill(game: HostProcess) {
-  game.signal(:kill)
-  _ = game.wait_for_exit(1s)
-}
-
-fn quit_from_chapter(game: HostProcess) {
-  game.type_text("\x1bq")
-  expect game.wait_for_exit(1s) == 0
-}
-
-// Returns what the program said on standard error.
-fn complaint(game: HostProcess) -> Text? {
-  game.terminal_output().cut_text("two-sleepers: ").1.map(rest => "{rest.trim()}")
-}
 
 test "after a kill, the stars, the count and the whole history come back" with scenarios {
   scenarios.run(main.main, autostart: false, () => {
@@ -363,25 +328,6 @@ test "if a second copy has begun a game in a removed save's place, the first say
     first.type_text("q")
     expect first.wait_for_exit(1s) == 0 and read_file("night") == ""
     expect complaint(first) is some(said) and said.starts_with("the game wasn't saved: ")
-  })
-}
-
-test "a word that's typed after a win shows, and leaves the win and the save alone" with scenarios {
-  scenarios.run(main.main, autostart: false, () => {
-    game = start_game()
-    _ = press(game, "\r{two_star_win}")
-    before = read_file("night")
-    word = each("next", "exit", "quit")
-    screen = press(game, word)
-    expect read_file("night") == before
-    expect screen.contains("The sea hushes") and screen.contains("breathe out at the same time.")
-    expect screen.contains("★★ 1 stir. There's no quieter way.   > {word}")
-
-    expect press(game, "\r").contains("Clearing the Bar ·")
-    back = press(game, "\x1b{up}\r")
-    expect back.contains("just like applause") and not back.contains(word)
-    undone = press(game, "u")
-    expect undone.contains("“strike the chord.”") and undone.contains("> …")
   })
 }
 

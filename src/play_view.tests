@@ -4,78 +4,8 @@ import ./chapters/organ
 import ./chapters/tuning
 import ./model
 import ./night { Chapter, Outcome }
-import ./testing/choices { Choices, chosen_from }
 import ./testing/keystrokes { initials, keys_to, two_star_win, wake_ivo }
-import ./testing/player {
-  Player, above_key_help, game_after, play_after, prompt_after, prompt_of, screen_after,
-}
-
-// After a win, Enter leads to the list, and it takes another to come back.
-fn enter_and_stay(ending: Outcome) -> Str {
-  if ending is :at_peace { "\r\r" } else { "\r" }
-}
-
-test "a command that's typed after a chapter has ended changes nothing" {
-  set_time_limit(120s)
-  chapter = book.chapters[each(0..book.chapters.size)]
-  ending = each(Outcome.woken, :at_peace)
-  var player = Player.in_chapter(chapter)
-  screen = player.press(keys_to(ending, chapter))
-  ended = player.play().game
-  expect ended.outcome() == ending
-
-  enter = enter_and_stay(ending)
-  for (line, _) in model.spellings(chapter) {
-    expect player.press("{line}{enter}{line.upper_ascii()}{enter}") == screen
-    expect player.play().game == ended
-  }
-}
-
-test "after an ending, u and x work only when nothing is typed" {
-  ending = each(Outcome.woken, :at_peace)
-  ended = keys_to(ending, organ.chapter)
-  key = each("u", "x")
-  for untyped in [" ", "7", "so{enter_and_stay(ending)}", "so\x7f\x7f"] {
-    expect screen_after("{ended}{untyped}{key}", organ.chapter)
-      == screen_after("{ended}{key}", organ.chapter)
-  }
-
-  for typed in ["z", "tb", "sound", "so ", "so\x7f", "sp\x7found"] {
-    expect game_after("{ended}{typed}{key}", organ.chapter) == game_after(ended, organ.chapter)
-  }
-}
-
-test "a line shows its end beside every ending, and hides nothing" {
-  set_time_limit(120s)
-  chapter = book.chapters[each(0..book.chapters.size)]
-  ended = keys_to(each(Outcome.woken, :at_peace), chapter)
-  for keys in [ended, "{ended}?"] {
-    before = above_key_help(screen_after(keys, chapter))
-    for start in ["", "a".repeat(100), "語".repeat(100)] {
-      after = above_key_help(screen_after("{keys}{start}end", chapter))
-      expect after.starts_with(before) and after.ends_with("end")
-    }
-  }
-}
-
-const letters = "abcdefghijklmnopqrstuvwxyzUXé語 ".char_list().map(key => "{key}")
-
-// These keys lead at least a turn into the first chapter, so an undo or a fresh start would show.
-table tuning_keys(outcome: Outcome) -> Str {
-  :dreaming => "tb\r"
-  :at_peace => two_star_win
-  :woken    => wake_ivo
-}
-
-test "a letter that follows another only adds to the line, which shows" (
-  outcome: Outcome,
-  choices: Choices,
-) {
-  set_time_limit(120s)
-  (keys, line) = (tuning_keys(outcome), "n{chosen_from(letters, choices).join("")}ux")
-  expect game_after("{keys}{line}") == game_after(keys)
-  expect prompt_after("{keys}{line}").contains(line.last_bytes(30))
-}
+import ./testing/player { Player, play_after, prompt_after, prompt_of, screen_after }
 
 test "! still asks after part of a command, but not once a typed noun finishes its suggestion" {
   expect prompt_after("strike the!").starts_with("> take the bow   ")

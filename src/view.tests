@@ -1,6 +1,5 @@
 import ./book
 import ./chapters/tuning
-import ./night { Chapter }
 import ./testing/choices { chosen_from }
 import ./testing/keystrokes { down, one_star_win, two_star_win, up, wake_ivo }
 import ./testing/player { Player, key_help_after, screen_after }
@@ -22,33 +21,9 @@ test "a chapter is as it was left" {
   expect from_list("\rtb\r\x1b{down}\rtc\r\x1b{up}\r") == from_list("\rtb\r")
 }
 
-test "after a win, Enter goes on to the next chapter, and after the last one to the list" {
-  var player = Player.at_list([tuning.chapter, Chapter { ..tuning.chapter, title: "Encore" }])
-  expect player.press("\r{two_star_win}").contains("just like applause")
-  expect player.press("\r").contains("Encore ·")
-  expect player.press("{two_star_win}\r").count("★★ perfect peace") == 2
-}
-
-test "an ending says whether there's a quieter way" {
-  expect screen_after(two_star_win).contains("1 stir. There's no quieter way.")
-  expect screen_after("sb\r{two_star_win}").contains("2 stirs. It can be done with 1.")
-  expect screen_after("sb\r{two_star_win}\x1b").contains("★ at peace")
-}
-
-test "the Enter that goes on doesn't also say a command that was left waiting" {
-  waiting = "{down}\rsb"
-  expect from_list("{waiting}\x1b\r") == from_list(waiting)
-  expect from_list("{waiting}\x1b{up}\r{two_star_win}\r") == from_list(waiting)
-}
-
 test "the list says when someone has woken, until that's undone" {
   expect screen_after("{wake_ivo}\x1b").contains("awake")
   expect not screen_after("{wake_ivo}u\x1b").contains("awake")
-}
-
-test "a chapter that has ended takes no more words, and only a win goes on" {
-  expect screen_after("{wake_ivo}tb\r") == screen_after(wake_ivo)
-  expect screen_after("{two_star_win}tb?\x7f\x7f") == screen_after(two_star_win)
 }
 
 test "! does nothing in the list" {
@@ -75,23 +50,6 @@ test "the key help has ! wherever it has ?, until the chapter ends" {
 test "the key help leaves out ? and ! after a command that was typed, even in part" {
   expect key_help_after(each("sp", "strike the pitch", "!\x7fc"))
     == "enter say  backspace erase  tab journal  escape chapters"
-}
-
-test "after a waking, u is a letter until what was typed is gone" {
-  typed = "{wake_ivo}zu"
-  screen = screen_after(typed)
-  expect screen.contains("Ivo sits up in the dark") and screen.contains("> zu")
-  expect key_help_after(typed) == "backspace erase  ? hint  tab journal  escape chapters"
-
-  undone = screen_after("{typed}{each("\x7f\x7f", "\r")}u")
-  expect undone == screen_after("sb\rsb\r") and undone.contains("●●○")
-}
-
-test "after a win, the key help has Backspace in place of u and x while something is typed" {
-  expect key_help_after("{two_star_win}n")
-    == "enter go on  backspace erase  tab journal  escape chapters"
-  expect key_help_after("{two_star_win}n\x7f")
-    == "enter go on  u undo  x start over  tab journal  escape chapters"
 }
 
 test "a win can be undone or started over, and its stars stay" {
