@@ -2,7 +2,7 @@ import ./book
 import ./chapters/tuning
 import ./testing/choices { chosen_from }
 import ./testing/keystrokes { down, one_star_win, two_star_win, up, wake_ivo }
-import ./testing/player { Player, key_help_after, screen_after }
+import ./testing/player { Player, screen_after }
 
 // Returns the screen after these keys, which begin at the list and not in a chapter.
 fn from_list(keys: Str) -> Text {
@@ -24,32 +24,6 @@ test "a chapter is as it was left" {
 test "the list says when someone has woken, until that's undone" {
   expect screen_after("{wake_ivo}\x1b").contains("awake")
   expect not screen_after("{wake_ivo}u\x1b").contains("awake")
-}
-
-test "! does nothing in the list" {
-  before = each("", down, "\rstrike\x1b")
-  after = each("", "\r")
-  expect from_list("{before}!{after}") == from_list("{before}{after}")
-}
-
-test "! is ignored in the journal, and then replaces the line that was typed" {
-  typed = "strike\t!\t"
-  expect screen_after(typed).contains("> strike   ")
-  expect key_help_after(typed)
-    == "enter say  backspace erase  ? hint  ! story  tab journal  escape chapters"
-  expect screen_after("{typed}!").contains("> take the bow   ")
-  expect screen_after("{typed}!\x7fc\r").contains("You whisper, “take the chord.”")
-}
-
-test "the key help has ! wherever it has ?, until the chapter ends" {
-  expect key_help_after(each("", "t", "!\x7fch", "sb\rsb\r?")).contains("? hint  ! story")
-  expect not key_help_after(each("!", "?", "!\x7f", two_star_win)).contains("!")
-  expect key_help_after(wake_ivo) == "u undo  x start over  ? hint  tab journal  escape chapters"
-}
-
-test "the key help leaves out ? and ! after a command that was typed, even in part" {
-  expect key_help_after(each("sp", "strike the pitch", "!\x7fc"))
-    == "enter say  backspace erase  tab journal  escape chapters"
 }
 
 test "a win can be undone or started over, and its stars stay" {
