@@ -103,16 +103,6 @@ test "every change that's written has a thing of its own to change" {
   }
 }
 
-test "every command can be typed by its initials" {
-  chapter = chapters[each(0..chapters.size)]
-  for command in chapter.commands() {
-    for spelling in [command.noun.name, command.noun.aboard] {
-      screen = screen_after("{command.verb.name[..1]}{spelling[..1]}\r", chapter)
-      expect screen.contains("You whisper, “{command}.”")
-    }
-  }
-}
-
 // All that decides the stories on the screen, and the lines below them.
 data Event { readings: Readings, obstacles: [Fact?; 2], outcome: Outcome }
 

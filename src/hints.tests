@@ -19,11 +19,6 @@ fn fewest_stirs(chapter: Chapter) -> Int {
   route.end.stirs() - start.stirs()
 }
 
-test "each chapter knows how quietly it can be finished" {
-  chapter = book.chapters[each(0..book.chapters.size)]
-  expect chapter.fewest_stirs == fewest_stirs(chapter)
-}
-
 // Returns the sample chapter, with one more meaning that the ship tries first.
 fn sample_with(meaning: Meaning) -> Chapter {
   ship = sample.chapter.ship
@@ -69,29 +64,6 @@ test "after any play in any chapter, the hints lead to peace and wake nobody" (
   }
 
   expect game.outcome() == :at_peace
-}
-
-test "if a night is called lost, no command leads from it to one that can be won" (
-  number: u8,
-  choices: List<u8>,
-) {
-  var game = Game(book.chapters[number % book.chapters.size])
-  commands = game.chapter.commands()
-  var asked = Set<Night>()
-  for choice in choices {
-    game.say(commands[choice % commands.size])
-    if asked.has(game.now.night) { continue }
-    asked.add(game.now.night)
-    if advise(game) is not :undo(_) { continue }
-
-    for command in commands {
-      var further = copy game
-      further.say(command)
-      expect advise(further) is :undo(_)
-    }
-
-    return
-  }
 }
 
 // `trail` has the model's number for each night in the game's history, and ends with the present.

@@ -5,7 +5,7 @@ import ./chapters/organ
 import ./chapters/tuning
 import ./game { Game }
 import ./model
-import ./testing/player { game_after, prompt_after, screen_after }
+import ./testing/player { Player, game_after, prompt_after, screen_after }
 
 test "two letters make a command, which is shown in full, and nothing happens until Enter" {
   expect prompt_after("") == "> …   Type a verb and a noun, in full or by first letters."
@@ -45,7 +45,9 @@ test "every way to type a command says that command, and does nothing else" {
   for (line, command) in model.spellings(chapter) {
     var expected = copy before
     expected.say(command)
-    expect game_after("?\r{line}\r", chapter) == expected
+    var player = Player.in_chapter(chapter)
+    expect player.press("?\r{line}\r").contains("You whisper, “{command}.”")
+    expect player.play().game == expected
   }
 }
 
