@@ -1,13 +1,14 @@
 // These tests draw the whole screen and cut it down the middle, so they see which half shows what.
 import ./book
 import ./chapters/dawn
+import ./chapters/fog
 import ./chapters/organ
 import ./dream { Meaning }
 import ./model
 import ./night { Chapter }
 import ./sample
 import ./testing/keystrokes { keys_for }
-import ./testing/player { frame_after }
+import ./testing/player { Player, frame_after, prompt_of }
 
 const columns = 80
 const middle = columns / 2
@@ -80,6 +81,24 @@ test "in every night that can be reached, each half shows its own sleeper, thing
       )
     }
   }
+}
+
+test "a dream that's at peace alone has its stars or its cheers, and play goes on" {
+  (peace, stars, cheers) = ("This dream is at peace.", "*", `\o/`)
+  var player = Player.in_chapter(fog.chapter)
+  screen = player.press("tl\rsb\rch\rsh\rrw\rcb\r")
+  [calm_ship, waiting_hall] = halves(player.frame())
+  expect calm_ship.contains(peace) and calm_ship.contains(stars)
+  expect not waiting_hall.contains(peace) and not waiting_hall.contains(cheers)
+  expect prompt_of(screen).starts_with("> …")
+
+  player.send("xtl\rsb\rcb\rch\rrw\rsh\r")
+  [waiting_ship, calm_hall] = halves(player.frame())
+  expect not waiting_ship.contains(peace) and not waiting_ship.contains(stars)
+  expect calm_hall.contains(peace) and calm_hall.contains(cheers)
+
+  undone = player.press("u")
+  expect not undone.contains(stars) and not undone.contains(cheers)
 }
 
 test "whatever a command means, each half tells its own story, and says who was left out or spilled" {

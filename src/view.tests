@@ -2,7 +2,7 @@ import ./book
 import ./chapters/tuning
 import ./testing/choices { chosen_from }
 import ./testing/keystrokes { down, one_star_win, two_star_win, up, wake_ivo }
-import ./testing/player { Player, screen_after }
+import ./testing/player { Player, prompt_of, screen_after }
 
 // Returns the screen after these keys, which begin at the list and not in a chapter.
 fn from_list(keys: Str) -> Text {
@@ -96,6 +96,27 @@ test "a key does the same on every screen, whichever way the terminal sends it" 
   key = each(TwoWayKey.all)
   before = each("", down, "\r", "\rt", "\rtb", "\r?", "\rz", "\r{wake_ivo}?", "\r{two_star_win}")
   expect from_list("{before}{key.other}\r") == from_list("{before}{key.usual}\r")
+}
+
+test "on a large terminal the game is 100 by 26 in the middle, and shrinking it loses nothing" {
+  var player = Player.in_chapter(size: (120, 30))
+  rows = player.press("tb\rstrike").split('\n').list()
+  expect rows[..2].all(row => row.is_blank()) and rows[28..].all(row => row.is_blank())
+  expect rows[2].contains("Tuning Up") and rows[27].contains("escape chapters")
+
+  margin = " ".repeat(10)
+  expect rows.all(row => row.is_blank() or (row.starts_with(margin) and row.char_count() <= 110))
+  expect rows[4].starts_with("{margin}│") and rows[4].ends_with("│") and rows[4].char_count() == 110
+
+  player.session.resize((80, 24))
+  screen = player.frame().text()
+  expect screen == screen_after("tb\rstrike")
+  expect screen.contains("You whisper, “take the bow.”")
+    and prompt_of(screen).starts_with("> strike ")
+  expect screen.count("Wish:") == 2
+  expect screen.contains(
+    "enter say  backspace erase  ? hint  ! story  tab journal  escape chapters"
+  )
 }
 
 type Extent = Int where 0 <= it <= 130
