@@ -12,6 +12,16 @@ import ./testing/keystrokes { end, two_star_win, up }
 import ./testing/machine { complaint, kill, press, quit_from_chapter, screen_of, start_game }
 
 const home_setting = "HOME=/home/ann"
+const usual_folder = "/home/ann/.local/state/two-sleepers"
+const short_save = "Two Sleepers, One Dream: save format 1\n- Tuning Up: take the bow\n."
+
+fn on_machine<R>(action: fn() -> R fails io.Error) -> R {
+  main_host().run_function(() => action() catch e { panic("{e}") })
+}
+
+fn remove(path: Path) { on_machine(() => io.remove_tree(path)) }
+
+fn is_folder(path: Str) -> Bool { main_host().edit_disk(disk => disk.is_folder(path)) }
 
 test "after a kill, the stars, the count and the whole history come back" with scenarios {
   scenarios.run(main.main, autostart: false, () => {
@@ -58,6 +68,46 @@ test "the next run is as the last was left, unless it has another save" with sce
   })
 }
 
+test "the usual save is under the first variable that's set, and nothing is under the others"
+    with scenarios {
+  (state_home, chosen) = each(("XDG_STATE_HOME=/state", "/state"), ("XDG_STATE_HOME=", "/local"))
+  variables = [state_home, "LOCALAPPDATA=/local", home_setting]
+  scenarios.run(main.main, autostart: false, settings: variables, () => {
+    game = start_game("")
+    _ = press(game, "\rtb\r")
+    quit_from_chapter(game)
+    expect read_file("{chosen}/two-sleepers/save") == short_save
+    for folder in ["/state", "/local", "/home/ann"] {
+      expect is_folder(folder) == (folder == chosen)
+    }
+  })
+}
+
+test "with none of the variables, it asks for --save" with scenarios {
+  scenarios.run(main.main, autostart: false, () => {
+    refused = run_command("")
+    expect refused.stderr == "two-sleepers: HOME: it isn't set, so name a file with --save\n"
+    expect refused.exit_code == 1
+  })
+}
+
+test "the usual folder can be a link to another" with scenarios {
+  scenarios.run(main.main, autostart: false, settings: [home_setting], () => {
+    on_machine(() => {
+      io.make_folders("/synced")
+      io.make_folders("/home/ann/.local/state")
+      file_details.make_symlink("/synced", usual_folder)
+    })
+
+    game = start_game("")
+    expect not press(game, "\rtb\r").contains("Not saved")
+    quit_from_chapter(game)
+    expect complaint(game) is none and read_file("/synced/save") == short_save
+    expect on_machine(() => file_details.link_target(usual_folder)) == "/synced"
+    expect press(start_game(""), "").contains(" 2 of 13")
+  })
+}
+
 test "asking for a story hint leaves the save as it was" with scenarios {
   scenarios.run(main.main, autostart: false, () => {
     game = start_game()
@@ -92,8 +142,6 @@ test "story hints know what was found in an earlier run" with scenarios {
     expect press(game, "\t").contains("19 of 19")
   })
 }
-
-const short_save = "Two Sleepers, One Dream: save format 1\n- Tuning Up: take the bow\n."
 
 test "a file that's refused is named, with the reason, and left as it was" with scenarios {
   (contents, reason): (Text, Str) = each(
@@ -187,17 +235,11 @@ test "quitting tries once more, and says how much is lost if that fails" with sc
 test "quitting with nothing to lose is silent, even where nothing can be written" with scenarios {
   scenarios.run(main.main, autostart: false, () => {
     write_file("night", short_save)
-    main_host().run_function(() => file_details.chmod("night", 0o444) catch e { panic("{e}") })
+    on_machine(() => file_details.chmod("night", 0o444))
     game = start_game("--save {each("night", "nowhere/night")}")
     game.type_text("q")
     expect game.wait_for_exit(1s) == 0 and complaint(game) is none
   })
-}
-
-const usual_folder = "/home/ann/.local/state/two-sleepers"
-
-fn remove(path: Path) {
-  main_host().run_function(() => io.remove_tree(path) catch e { panic("{e}") })
 }
 
 test "a save that's removed or emptied is put back at quitting, even with no turn made"
@@ -248,7 +290,7 @@ test "if the save can't be put back, quitting says that the game wasn't saved, a
     }
 
     expect complaint(game) == "the game wasn't saved: {why}"
-    expect main_host().edit_disk(disk => disk.is_folder("saves")) == is_replaced
+    expect is_folder("saves") == is_replaced
     if is_replaced { expect read_file("saves/night") == "hello" }
   })
 }
