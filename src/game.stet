@@ -41,6 +41,8 @@ pub fn Game.outcome(self) -> Outcome {
   @chapter.outcome(@now.night)
 }
 
+pub fn Game.has_ended(self) -> Bool { @outcome() is not :dreaming }
+
 // Turns are numbered from 0, and `now` is the last.
 pub fn Game.turn(self, number: Size) -> read Turn {
   require number <= @past.size
@@ -93,7 +95,7 @@ pub fn Game.say(edit self, command: Command) {
   // Every command that's heard is one turn to undo, even if it made sense in neither dream.
   claim if (old self).outcome() is :dreaming { is_one_turn_after(self, old self) }
 
-  if @outcome() is not :dreaming { return }
+  if @has_ended() { return }
   heard = Heard { command, readings: @chapter.read(@now.night, command) }
   @move_to(Turn { night: @chapter.obey(@now.night, command), heard })
 }

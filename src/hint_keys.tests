@@ -146,9 +146,9 @@ fn expect_hints_find_every_story(chapter: Chapter, steps: Steps) {
     expect asked.add((before, found.size))
     screen = player.press("!")
     if screen.contains("You have found every story here.") { break }
-    if player.play().has_prompt() { expect found != model.every_story(chapter) }
+    if not player.play().game.has_ended() { expect found != model.every_story(chapter) }
 
-    starts_over = not player.play().has_prompt() or screen.contains("Start over with x.")
+    starts_over = player.play().game.has_ended() or screen.contains("Start over with x.")
     _ = player.press(if starts_over { "x" } else { "\r" })
     expect player.play().game.outcome() != :woken
     if player.play().game.now.heard is some(heard) {

@@ -14,7 +14,7 @@ pub type Play {
   pub readonly best_stars: Stars = 0,
   pub readonly journal: Journal = Journal(),
   pub readonly draft: Draft = Draft(),
-  // A line for the player, which lasts until the next key.
+  // A hint's words, or why the line was refused. A move clears it, and an edit to the line may.
   pub readonly notice: Text = "",
   // The moves that haven't been taken for saving yet.
   new_moves: List<Move> = [],
@@ -52,48 +52,47 @@ pub fn Play.reminder(self) -> Effect? {
   @journal.last_time(@game.now.night, command)
 }
 
-// After an ending a line can still be typed, but it isn't said.
-pub fn Play.has_prompt(self) -> Bool { @game.outcome() is :dreaming }
-
 // Returns true if Enter would say a command, and the player typed at least part of it.
 pub fn Play.has_typed_command(self) -> Bool {
-  @has_prompt() and @draft.has_typing() and @parsed() is :command(_)
+  not @game.has_ended() and @draft.has_typing() and @parsed() is :command(_)
 }
 
-// `key` is a letter or a space.
 pub fn Play.type_key(edit self, key: Char) {
-  @draft.add(key)
-  if @has_prompt() and @draft.has_typing() { @notice.clear() }
+  if @draft.add(key) { @clear_stale_notice() }
 }
 
-// Each line break or tab counts as a space, and whatever else isn't a letter is dropped.
+// A paste is typed a key at a time, with a space for each line break or other white space.
 pub fn Play.paste(edit self, text: Str) {
   // A paste never says a command, undoes a turn or starts over.
   claim identical(self, Play { ..old self, draft: @draft, notice: @notice })
 
   for key in text.replace("\r\n", "\n").chars {
-    if key.is_space() { @type_key(' ') } else if unicode.is_letter(key) { @type_key(key) }
+    @type_key(if key.is_space() { ' ' } else { key })
   }
 }
 
 pub fn Play.erase(edit self) {
   @draft.erase()
-  if @has_prompt() { @notice.clear() }
+  @clear_stale_notice()
 }
+
+// During play the notice is about the line, so an edit makes it stale. After an ending it says how
+// far to undo, which stays true whatever is typed.
+fn Play.clear_stale_notice(edit self) {
+  if not @game.has_ended() { @notice.clear() }
+}
+
+pub fn Play.empty_line(edit self) { @draft = Draft() }
 
 // A line that isn't a command stays, to be corrected.
 pub fn Play.say(edit self) {
-  claim if (old self).has_prompt() and (old self).parsed() is :command(command) {
+  claim if (old @game).outcome() is :dreaming and (old self).parsed() is :command(command) {
     @game.now.heard?.command == command and @game.past == (old @game).past + [(old @game).now]
   } else {
     @game == old @game
   }
 
-  if not @has_prompt() {
-    @draft = Draft()
-    return
-  }
-
+  if @game.has_ended() { return }
   match @parsed() {
     :command(command) => @make(:say(command))
     :refused(_, problem) => @notice = explain(problem)
@@ -131,9 +130,9 @@ pub fn Play.ask_for_hint(edit self) {
 pub fn Play.ask_for_story_hint(edit self) {
   // Only the line and the notice change, so there's no move to save.
   claim identical(self, Play { ..old self, draft: @draft, notice: @notice })
-  claim if not (old self).has_prompt() { identical(self, old self) }
+  claim if (old @game).outcome() is not :dreaming { identical(self, old self) }
 
-  if not @has_prompt() { return }
+  if @game.has_ended() { return }
   match story_hints.advise(@game.chapter, @game.now.night, @journal) {
     :say(command) => @suggest(command)
     :start_over => @tell("No new story this way. Start over with x.")
@@ -161,7 +160,7 @@ fn Play.make(edit self, move: Move) {
 // All that outlasts the program changes just here, so a save needs only the moves.
 pub fn Play.apply(edit self, move: Move) {
   match move {
-    :say(command) => if @has_prompt() {
+    :say(command) => if not @game.has_ended() {
       @journal.record(@game.chapter, @game.now.night, command)
       @game.say(command)
       @best_stars = max(@best_stars, @game.stars())
@@ -177,6 +176,7 @@ pub type Action =
   | type_key(Char)
   | paste(Text)
   | erase
+  | empty_line
   | say
   | undo
   | start_over
@@ -198,6 +198,7 @@ pub fn moves_restore_everything(chapter: Chapter, actions: [Action]) -> Bool {
       :type_key(key) => played.type_key(key)
       :paste(text) => played.paste(text)
       :erase => played.erase()
+      :empty_line => played.empty_line()
       :say => played.say()
       :undo => played.undo()
       :start_over => played.start_over()

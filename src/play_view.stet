@@ -17,7 +17,7 @@ pub fn show(edit play: Play, is_saved: Bool = true) {
   _ = ui.every("beat", beat)
   is_offbeat = ui.elapsed().ms() / beat.ms() % 2 == 1
 
-  chosen = if play.has_prompt() { play.parsed().noun() } else { none }
+  chosen = if play.game.has_ended() { none } else { play.parsed().noun() }
   show_heading(play.game, is_saved)
   ui.row(
     height: :fill,
@@ -33,8 +33,7 @@ pub fn show(edit play: Play, is_saved: Bool = true) {
 }
 
 fn handle_keys(edit play: Play) {
-  say = if play.has_prompt() { "say" } else { "" }
-  if not play.draft.is_empty() and ui.is_pressed(:enter, help: say) { play.say() }
+  if not play.draft.is_empty() { handle_enter(edit play) }
   if not play.draft.is_empty() and is_backspace_pressed(help: "erase") { play.erase() }
   if is_shortcut_pressed(play, 'u', help: "undo") { play.undo() }
   if is_shortcut_pressed(play, 'x', help: "start over") { play.start_over() }
@@ -44,7 +43,7 @@ fn handle_keys(edit play: Play) {
 
   ui.on_event(event => {
     match event {
-      :key(:char(key), :plain) if key == ' ' or unicode.is_letter(key) => play.type_key(key)
+      :key(:char(key), :plain) => play.type_key(key)
       :paste(text) => play.paste(text)
       else => return false
     }
@@ -53,15 +52,24 @@ fn handle_keys(edit play: Play) {
   })
 }
 
+fn handle_enter(edit play: Play) {
+  if play.game.has_ended() {
+    if ui.is_pressed(:enter) { play.empty_line() }
+  } else if ui.is_pressed(:enter, help: "say") {
+    play.say()
+  }
+}
+
 fn handle_hint_keys(edit play: Play) {
   // With a suggestion showing every key works, and there isn't room to list them all.
-  has_room = play.draft.is_empty() or play.draft.has_typing()
-  (hint, story) = if has_room { ("hint", "story") } else { ("", "") }
+  (hint, story) = if play.draft.is_suggestion() { ("", "") } else { ("hint", "story") }
   if play.game.outcome() is not :at_peace and ui.is_pressed(:char('?'), help: hint) {
     play.ask_for_hint()
   }
 
-  if play.has_prompt() and ui.is_pressed(:char('!'), help: story) { play.ask_for_story_hint() }
+  if not play.game.has_ended() and ui.is_pressed(:char('!'), help: story) {
+    play.ask_for_story_hint()
+  }
 }
 
 fn is_shortcut_pressed(play: Play, key: Char, help: Str) -> Bool {

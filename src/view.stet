@@ -33,7 +33,7 @@ pub fn show(edit app: App) {
 fn show_chapter(edit app: App) {
   is_won = app.plays[app.selected].game.outcome() is :at_peace
   if is_won and ui.is_pressed(:enter, help: "go on") {
-    app.plays[app.selected].say()  // After an ending, this only empties the line.
+    app.plays[app.selected].empty_line()
     app.go_on()
   }
 

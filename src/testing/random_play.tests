@@ -31,6 +31,6 @@ pub fn take_steps(edit player: Player, steps: Steps) -> List<model.Said> {
   }
 
   _ = player.press("u")
-  while not player.play().has_prompt() { _ = player.press("u") }
+  while player.play().game.has_ended() { _ = player.press("u") }
   history
 }
