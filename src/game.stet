@@ -134,7 +134,8 @@ spec fn is_one_turn_after(later: Game, earlier: Game) -> Bool {
 
 pub type Move = say(Command) | start_over | undo
 
-// After any play, undoing the turns that are left of it restores the whole game.
+// After any play, undoing the turns that are left of it restores the whole game. The program never
+// runs this, which is here only to be proved.
 pub fn undo_restores_everything(game: Game, moves: [Move]) -> Bool {
   claim result
 
