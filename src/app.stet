@@ -1,7 +1,7 @@
 // The whole program's state. Each chapter keeps its game while another is open.
-import ./game { Move }
 import ./night { Chapter }
 import ./play { Play }
+import ./save_format { SavedMove }
 
 pub type Screen = contents | chapter | journal
 
@@ -19,25 +19,22 @@ pub fn App.go_on(edit self) {
   if @selected + 1 < @plays.size { @selected += 1 } else { @screen = :contents }
 }
 
-// A move, and the number of the chapter that it was made in.
-pub data Entry { chapter: Size, move: Move }
-
-// Call this after each key, so that the entries are in the order that they were made.
-pub fn App.take_new_entries(edit self) -> List<Entry> {
-  var entries = List<Entry>()
+// Call this after each key, so that the moves are in the order that they were made.
+pub fn App.take_new_moves(edit self) -> List<SavedMove> {
+  var moves = List<SavedMove>()
   for chapter, edit play in @plays {
-    for move in play.take_new_moves() { entries.push(Entry { chapter, move }) }
+    for move in play.take_new_moves() { moves.push(SavedMove { chapter, move }) }
   }
 
-  entries
+  moves
 }
 
 // Opens on the list, at the chapter where a command was last said.
-pub fn App.resume(chapters: [Chapter], entries: [Entry]) -> App {
+pub fn App.resume(chapters: [Chapter], moves: [SavedMove]) -> App {
   var app = App(chapters)
-  for entry in entries {
-    app.plays[entry.chapter].apply(entry.move)
-    if entry.move is :say(_) { app.selected = entry.chapter }
+  for saved in moves {
+    app.plays[saved.chapter].apply(saved.move)
+    if saved.move is :say(_) { app.selected = saved.chapter }
   }
 
   app

@@ -32,9 +32,9 @@ fn run_on_screen(edit app: App, edit save: SaveFile) -> ui.Ending {
       view.show(edit app)
 
       // This comes before the move is painted, so a turn that has been seen has been saved.
-      entries = app.take_new_entries()
-      for entry in entries { save.add(book.chapters[entry.chapter].title, entry.move) }
-      if not entries.is_empty() { app.is_saved = try_to_write(edit save) }
+      moves = app.take_new_moves()
+      for made in moves { save.add(book.chapters[made.chapter].title, made.move) }
+      if not moves.is_empty() { app.is_saved = try_to_write(edit save) }
     })
   })
 
@@ -85,7 +85,7 @@ pub fn main() -> u8 {
     ("{folder}/save", folder)
   }
 
-  (opened, entries) = save_file.open(path, book.chapters, own_folder) catch e {
+  (opened, moves) = save_file.open(path, book.chapters, own_folder) catch e {
     return io.report(1, match e {
       Refusal(why) => "two-sleepers: {path}: {why}"
       io.Error { reason: :busy, .. } => "two-sleepers: {path}: it's in use by another copy"
@@ -93,7 +93,7 @@ pub fn main() -> u8 {
     })
   }
 
-  var app = App.resume(book.chapters, entries), save = opened
+  var app = App.resume(book.chapters, moves), save = opened
   exit_code = exit_code_for(run_on_screen(edit app, edit save)) catch e {
     io.report(1, "two-sleepers: can't use the terminal: {e}")
   }

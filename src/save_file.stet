@@ -2,10 +2,9 @@
 //
 // It's added to in place. `io.save` would put a new file there each turn, and so lose the lock.
 import io
-import ./app { Entry }
 import ./game { Move }
 import ./night { Chapter }
-import ./save_format
+import ./save_format { SavedMove }
 
 pub type SaveFile {
   pub readonly path: Path,
@@ -18,7 +17,11 @@ pub type SaveFile {
 }
 
 // Fails with `busy` if another copy has the file. A missing one is made empty, to be locked.
-pub fn open(path: Path, chapters: [Chapter], own_folder: Path? = none) -> (SaveFile, List<Entry>) {
+pub fn open(
+  path: Path,
+  chapters: [Chapter],
+  own_folder: Path? = none,
+) -> (SaveFile, List<SavedMove>) {
   // Without its folder the game still starts, and its first turn shows "Not saved".
   if own_folder is some(folder) {
     io.make_folders(folder) catch _ {}
@@ -31,8 +34,8 @@ pub fn open(path: Path, chapters: [Chapter], own_folder: Path? = none) -> (SaveF
     contents = file.read_all()
   }
 
-  entries = save_format.entries(chapters, contents)
-  (SaveFile { path, own_folder, locked, text: save_format.finished_part(contents) }, entries)
+  moves = save_format.moves_in(chapters, contents)
+  (SaveFile { path, own_folder, locked, text: save_format.finished_part(contents) }, moves)
 }
 
 // Fails if something other than a file is there. Reading a pipe could wait forever.

@@ -14,13 +14,13 @@ fn SaveFile.take_turn(edit self) {
   @write()
 }
 
-fn moves_on_disk() -> Size { save_format.entries(book.chapters, io.read("night")).size }
+fn moves_on_disk() -> Size { save_format.moves_in(book.chapters, io.read("night")).size }
 
 test "a missing or empty file is a new game, and each run adds to the last" {
   if each(false, true) { io.save("night", "") }
   for run in 0..3 {
-    (found, entries) = open("night", book.chapters)
-    expect entries.size == run
+    (found, moves) = open("night", book.chapters)
+    expect moves.size == run
     var save = found
     save.take_turn()
   }

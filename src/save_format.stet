@@ -7,13 +7,15 @@
 //
 // The full stop shows that nothing has been cut off. It stands where the next dash will go, so new
 // lines can be written after it, and then all made to count by changing that one byte.
-import ./app { Entry }
 import ./game { Move }
 import ./night { Chapter }
 
 const heading = "Two Sleepers, One Dream: save format 1\n"
 
 pub const no_moves: Text = "{heading}."
+
+// A move, and the number of the chapter that it was made in.
+pub data SavedMove { chapter: Size, move: Move }
 
 pub type Refusal = not_a_save | cut_short | unknown_chapter(Text) | unknown_command(Text)
 
@@ -57,7 +59,7 @@ pub fn finished_part(file: [u8]) -> [u8] {
   file[..stop + 2]
 }
 
-pub fn entries(chapters: [Chapter], file: [u8]) -> List<Entry> {
+pub fn moves_in(chapters: [Chapter], file: [u8]) -> List<SavedMove> {
   text = finished_part(file).utf8() else fail Refusal.not_a_save
   lines = text.lines()
   known = every_line(chapters)
@@ -67,11 +69,11 @@ pub fn entries(chapters: [Chapter], file: [u8]) -> List<Entry> {
   })
 }
 
-fn every_line(chapters: [Chapter]) -> Map<Text, Entry> {
-  var known = Map<Text, Entry>()
+fn every_line(chapters: [Chapter]) -> Map<Text, SavedMove> {
+  var known = Map<Text, SavedMove>()
   for at, chapter in chapters {
     for move in chapter.commands().map(command => Move.say(command)) + [Move.start_over, :undo] {
-      known["{chapter.title}: {words_for(move)}"] = Entry { chapter: at, move }
+      known["{chapter.title}: {words_for(move)}"] = SavedMove { chapter: at, move }
     }
   }
 

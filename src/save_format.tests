@@ -12,39 +12,39 @@ const sample = """
   .
   """
 
-const sample_entries: List<Entry> = [
-  Entry { chapter: 0, move: :say(Command(:take, :chord)) },
-  Entry { chapter: 1, move: :say(Command(:sound, :bar)) },
-  Entry { chapter: 2, move: :undo },
-  Entry { chapter: 3, move: :say(Command(:raise, :key)) },
-  Entry { chapter: 4, move: :start_over },
+const sample_moves: List<SavedMove> = [
+  SavedMove { chapter: 0, move: :say(Command(:take, :chord)) },
+  SavedMove { chapter: 1, move: :say(Command(:sound, :bar)) },
+  SavedMove { chapter: 2, move: :undo },
+  SavedMove { chapter: 3, move: :say(Command(:raise, :key)) },
+  SavedMove { chapter: 4, move: :start_over },
 ]
 
 test "a save of the first format opens, and an empty file has no moves" {
-  expect entries(book.chapters, sample) == sample_entries
-  expect entries(book.chapters, each("", no_moves)).is_empty()
+  expect moves_in(book.chapters, sample) == sample_moves
+  expect moves_in(book.chapters, each("", no_moves)).is_empty()
 }
 
 test "every move of every chapter reads back" {
-  var save = copy no_moves.bytes, written = List<Entry>()
+  var save = copy no_moves.bytes, written = List<SavedMove>()
   for at, chapter in book.chapters {
     for move in chapter.commands().map(command => Move.say(command)) + [Move.undo, :start_over] {
       add(edit save, chapter.title, move)
-      written.push(Entry { chapter: at, move })
+      written.push(SavedMove { chapter: at, move })
     }
   }
 
-  expect entries(book.chapters, save) == written
+  expect moves_in(book.chapters, save) == written
 }
 
 test "a save that's cut anywhere is refused" {
-  expect entries(book.chapters, sample[..each(1..sample.size)]) fails :cut_short
+  expect moves_in(book.chapters, sample[..each(1..sample.size)]) fails :cut_short
 }
 
 test "a write that wasn't finished doesn't count" {
   unfinished = each(" Tuning Up: undo\n- One Dream: undo\n.", "\0\0\0\0undo\n.")
-  expect entries(book.chapters, "{sample}{unfinished[..each(0..=unfinished.size)]}")
-    == sample_entries
+  expect moves_in(book.chapters, "{sample}{unfinished[..each(0..=unfinished.size)]}")
+    == sample_moves
 }
 
 table LineEnd | text: Str {
@@ -60,17 +60,17 @@ test "line ends after a save change nothing, and excuse nothing that follows the
   save: Text = each(sample, no_moves)
   file = save + ends.map(end => end.text).join("")
   expect finished_part(file) == save.bytes
-  expect entries(book.chapters, file) == entries(book.chapters, save)
+  expect moves_in(book.chapters, file) == moves_in(book.chapters, save)
   if not ends.is_empty() and stray is not '\r' | '\n' {
-    expect entries(book.chapters, concat([file, [stray], "\n"])) fails :not_a_save
+    expect moves_in(book.chapters, concat([file, [stray], "\n"])) fails :not_a_save
   }
 }
 
 test "a chapter or a command that the game lacks is named" {
-  expect entries(book.chapters, sample.replace("Tuning Up", "Encore")) fails :unknown_chapter(
+  expect moves_in(book.chapters, sample.replace("Tuning Up", "Encore")) fails :unknown_chapter(
     "Encore"
   )
-  expect entries(
+  expect moves_in(
     book.chapters,
     sample.replace("take the chord", "sound the bar"),
   ) fails :unknown_command("Tuning Up: sound the bar")
@@ -86,7 +86,7 @@ test "anything else isn't a save" {
     "hello",
     "\n",
   )
-  expect entries(book.chapters, file) fails :not_a_save
+  expect moves_in(book.chapters, file) fails :not_a_save
 }
 
 test "a save with one byte changed is refused, or has only moves that were made" (
@@ -95,6 +95,6 @@ test "a save with one byte changed is refused, or has only moves that were made"
 ) {
   var file = copy sample.bytes
   file[at % sample.size] = byte
-  found = entries(book.chapters, file) catch _ { return }
-  expect found == sample_entries[..found.size]
+  found = moves_in(book.chapters, file) catch _ { return }
+  expect found == sample_moves[..found.size]
 }

@@ -1,12 +1,13 @@
 // Plays the game's whole view, with no terminal and no save.
 import extra/term_ui as ui
 import extra/tui
-import /src/app { App, Entry }
+import /src/app { App }
 import /src/book
 import /src/chapters/tuning
 import /src/game { Game }
 import /src/night { Chapter }
 import /src/play { Play }
+import /src/save_format { SavedMove }
 import /src/view
 
 const usual_size = (80, 24)
@@ -17,7 +18,7 @@ pub data Player {
   app: App,
   session: ui.Session,
   // The moves that the program would have saved.
-  moves: List<Entry> = [],
+  moves: List<SavedMove> = [],
 }
 
 pub fn Player.at_list(
@@ -43,7 +44,7 @@ pub fn Player.send(edit self, keys: Str) { @session.send_keys(keys, uses_alt: fa
 pub fn Player.frame(edit self) -> tui.Frame {
   @session.render((edit provider) => with ui.View = edit provider {
     view.show(edit @app)
-    @moves.append(@app.take_new_entries())
+    @moves.append(@app.take_new_moves())
   })
 }
 
