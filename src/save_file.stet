@@ -60,25 +60,31 @@ fn open_or_make(path: Path) -> io.File? {
 
 pub fn SaveFile.add(edit self, title: Str, move: Move) { save_format.add(edit @text, title, move) }
 
+// How much of the save a file has. An empty file counts as a save with no moves, and any other
+// may have line ends or an unfinished write after its save.
+data Found { full_stop_at: Size, save_size: Size, file_size: Size }
+
+// Fails if the file has anything but this save, as it is now or as it once was.
+fn SaveFile.read_back(self, file: io.File) -> Found {
+  contents = file.read_all()
+  save = save_format.finished_part(contents)
+  if not save_format.carries_on(save, @text) { fail file.error(:changed) }
+  Found {
+    full_stop_at: save_format.full_stop_at(save),
+    save_size: save.size,
+    file_size: contents.size,
+  }
+}
+
 pub type Loss = nothing | last_turns | whole_game
 
 // Returns what the next run would lack, if the file were left as it is now.
 pub fn SaveFile.loss(self) -> Loss {
   if @text == save_format.no_moves.bytes { return :nothing }
   check_kind(@path) catch _ { return :whole_game }
-  contents = io.open(@path).read_all() catch _ { return :whole_game }
-  found = save_format.finished_part(contents) catch _ { return :whole_game }
-  if found == @text { return :nothing }
-  if found != save_format.no_moves.bytes and @carries_on_from(found) {
-    :last_turns
-  } else {
-    :whole_game
-  }
-}
-
-// `earlier` is a whole save, whose full stop may since have become a dash.
-fn SaveFile.carries_on_from(self, earlier: [u8]) -> Bool {
-  @text.starts_with(earlier[..earlier.size - 1])
+  found = @read_back(io.open(@path)) catch _ { return :whole_game }
+  if found.save_size == @text.size { return :nothing }
+  if found.save_size == save_format.no_moves.size { :whole_game } else { :last_turns }
 }
 
 // Writes whatever the file lacks. It's opened and read afresh, since it may have been removed,
@@ -96,31 +102,33 @@ pub fn SaveFile.write(edit self) {
 }
 
 fn SaveFile.catch_up(self, file: io.File) {
-  contents = file.read_all()
-  end = save_format.finished_part(contents).size
-  if not contents.is_empty() and not @carries_on_from(contents[..end]) { fail file.error(:changed) }
-
-  {
-    if contents.is_empty() { write_and_sync(file, 0, save_format.no_moves) }
-
-    // Without this sync, a power cut could leave a line end before new text, which is refused.
-    file.resize(end)
-    if contents.size > end { file.sync() }
-
-    // Until the last write replaces its full stop, the file still holds the save that it did.
-    write_and_sync(file, end, @text[end..])
-    write_and_sync(file, end - 1, @text[end - 1..end])
-  } catch e {
-    // Part of a heading would be refused, and a byte whose sync failed mustn't be built on. After
-    // such a sync, only a new handle can put the file back.
-    again = io.open_to_write(@path, create: false)
-    if contents.is_empty() {
-      again.resize(0)
-    } else {
-      again.write_at(end - 1, contents[end - 1..end])
-    }
-
+  found = @read_back(file)
+  @write_rest(file, found) catch e {
+    @roll_back(found)
     fail e
+  }
+}
+
+fn SaveFile.write_rest(self, file: io.File, found: Found) {
+  if found.file_size == 0 { write_and_sync(file, 0, save_format.no_moves) }
+
+  // Without this sync, a power cut could leave a line end before new text, which is refused.
+  file.resize(found.save_size)
+  if found.file_size > found.save_size { file.sync() }
+
+  // Until the last write replaces its full stop, the file still holds the save that it did.
+  write_and_sync(file, found.save_size, @text[found.save_size..])
+  write_and_sync(file, found.full_stop_at, @text[found.full_stop_at..found.save_size])
+}
+
+// Part of a heading would be refused, and a byte whose sync failed mustn't be built on.
+fn SaveFile.roll_back(self, found: Found) {
+  // After a sync has failed, only a new handle can put the file back.
+  file = io.open_to_write(@path, create: false)
+  if found.file_size == 0 {
+    file.resize(0)
+  } else {
+    file.write_at(found.full_stop_at, save_format.full_stop)
   }
 }
 

@@ -12,7 +12,9 @@ import ./night { Chapter }
 
 const heading = "Two Sleepers, One Dream: save format 1\n"
 
-pub const no_moves: Text = "{heading}."
+pub const full_stop = "."
+
+pub const no_moves: Text = "{heading}{full_stop}"
 
 // A move, and the number of the chapter that it was made in.
 pub data SavedMove { chapter: Size, move: Move }
@@ -33,7 +35,7 @@ pub Refusal is Shown {
 // `save` has to be whole, with nothing after its full stop.
 pub fn add(edit save: List<u8>, title: Str, move: Move) {
   _ = save.pop()
-  save.extend("- {title}: {words_for(move)}\n.")
+  save.extend("- {title}: {words_for(move)}\n{full_stop}")
 }
 
 fn words_for(move: Move) -> Text {
@@ -57,6 +59,14 @@ pub fn finished_part(file: [u8]) -> [u8] {
   is_unfinished = rest.first() is some(' ' | 0)
   if not is_unfinished and rest.any(byte => byte is not '\r' | '\n') { fail Refusal.not_a_save }
   file[..stop + 2]
+}
+
+// `save` has to be whole, as for `add`.
+pub fn full_stop_at(save: [u8]) -> Size { save.size - full_stop.size }
+
+// Returns true if `later` is the save `earlier`, with or without more moves.
+pub fn carries_on(earlier: [u8], later: [u8]) -> Bool {
+  later.starts_with(earlier[..full_stop_at(earlier)])
 }
 
 pub fn moves_in(chapters: [Chapter], file: [u8]) -> List<SavedMove> {
