@@ -5,12 +5,7 @@ import ./save_format { SavedMove }
 
 pub type Screen = contents | chapter | journal
 
-pub data App {
-  plays: List<Play>,
-  selected: Size = 0,
-  screen: Screen = :contents,
-  is_saved: Bool = true,
-}
+pub data App { plays: List<Play>, selected: Size = 0, screen: Screen = :contents }
 
 pub fn App.new(chapters: [Chapter]) -> App { App { plays: chapters.map(chapter => Play(chapter)) } }
 

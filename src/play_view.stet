@@ -13,7 +13,7 @@ const muted = Style { dim: true }
 // How often the pictures move.
 const beat = 1200ms
 
-pub fn show(edit play: Play, is_saved: Bool = true) {
+pub fn show(edit play: Play, is_saved: Bool) {
   _ = ui.every("beat", beat)
   is_offbeat = ui.elapsed().ms() / beat.ms() % 2 == 1
 

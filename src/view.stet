@@ -15,14 +15,14 @@ const introduction = "Mara dreams of a ship, and Ivo of a concert hall. Both obe
 
 const warning = "If a command makes sense in only one dream, the other sleeper stirs. At ●●● they wake. You can always undo."
 
-pub fn show(edit app: App) {
+pub fn show(edit app: App, is_saved: Bool) {
   ui.with_size((columns, rows) => {
     margins = (max(columns - max_columns, 0) / 2, max(rows - max_rows, 0) / 2)
     ui.column(height: :fill, padding: margins, () => {
       match app.screen {
-        :contents => show_contents(edit app)
-        :chapter => show_chapter(edit app)
-        :journal => show_journal(edit app)
+        :contents => show_contents(edit app, is_saved)
+        :chapter => show_chapter(edit app, is_saved)
+        :journal => show_journal(edit app, is_saved)
       }
 
       ui.column(padding: (1, 0), () => ui.key_help())
@@ -30,14 +30,14 @@ pub fn show(edit app: App) {
   })
 }
 
-fn show_chapter(edit app: App) {
+fn show_chapter(edit app: App, is_saved: Bool) {
   is_won = app.plays[app.selected].game.outcome() is :at_peace
   if is_won and ui.is_pressed(:enter, help: "go on") {
     app.plays[app.selected].empty_line()
     app.go_on()
   }
 
-  play_view.show(edit app.plays[app.selected], app.is_saved)
+  play_view.show(edit app.plays[app.selected], is_saved)
 
   if ui.is_pressed(:tab, help: "journal") { app.screen = :journal }
 
@@ -45,14 +45,14 @@ fn show_chapter(edit app: App) {
   if ui.is_pressed(:escape, help: "chapters") { app.screen = :contents }
 }
 
-fn show_journal(edit app: App) {
-  journal_view.show(app.plays[app.selected], app.is_saved)
+fn show_journal(edit app: App, is_saved: Bool) {
+  journal_view.show(app.plays[app.selected], is_saved)
   if ui.is_pressed(:tab, help: "close") or ui.is_pressed(:escape, help: "close") {
     app.screen = :chapter
   }
 }
 
-fn show_contents(edit app: App) {
+fn show_contents(edit app: App, is_saved: Bool) {
   ui.row(height: :fill, padding: (1, 1), () => {
     ui.spacer()
     ui.column(width: :fixed(64), gap: 1, () => {
@@ -66,7 +66,7 @@ fn show_contents(edit app: App) {
     ui.spacer()
   })
 
-  if not app.is_saved { ui.overlay(:top_right, () => play_view.show_not_saved()) }
+  if not is_saved { ui.overlay(:top_right, () => play_view.show_not_saved()) }
   if ui.is_pressed(:enter, help: "dream") { app.screen = :chapter }
   if ui.is_pressed(:char('q'), help: "quit") or ui.is_pressed(:char('Q')) { ui.quit() }
 }

@@ -78,7 +78,7 @@ test "every screen can say Not saved, and that hides nothing" {
   var player = Player.at_list()
   keys = each("", "{down}{down}\rcs\r?", "\rtb\r\t", "\r{two_star_win}", "\r{wake_ivo}")
   saved = player.press(keys)
-  player.app.is_saved = false
+  player.is_saved = false
   (before, after) = player.press("").cut_text("Not saved")
   expect after is some(rest) and "{before}{rest}".words().list() == saved.words().list()
 }

@@ -19,6 +19,7 @@ pub data Player {
   session: ui.Session,
   // The moves that the program would have saved.
   moves: List<SavedMove> = [],
+  is_saved: Bool = true,
 }
 
 pub fn Player.at_list(
@@ -43,7 +44,7 @@ pub fn Player.send(edit self, keys: Str) { @session.send_keys(keys, uses_alt: fa
 
 pub fn Player.frame(edit self) -> tui.Frame {
   @session.render((edit provider) => with ui.View = edit provider {
-    view.show(edit @app)
+    view.show(edit @app, @is_saved)
     @moves.append(@app.take_new_moves())
   })
 }

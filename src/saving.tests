@@ -12,7 +12,7 @@ import ./testing/keystrokes { end, two_star_win, up }
 import ./testing/machine { complaint, kill, press, quit_from_chapter, screen_of, start_game }
 
 const home_setting = "HOME=/home/ann"
-const usual_folder = "/home/ann/.local/state/two-sleepers"
+const folder_at_home = "/home/ann/.local/state/two-sleepers"
 const short_save = "Two Sleepers, One Dream: save format 1\n- Tuning Up: take the bow\n."
 
 fn on_machine<R>(action: fn() -> R fails io.Error) -> R {
@@ -96,14 +96,14 @@ test "the usual folder can be a link to another" with scenarios {
     on_machine(() => {
       io.make_folders("/synced")
       io.make_folders("/home/ann/.local/state")
-      file_details.make_symlink("/synced", usual_folder)
+      file_details.make_symlink("/synced", folder_at_home)
     })
 
     game = start_game("")
     expect not press(game, "\rtb\r").contains("Not saved")
     quit_from_chapter(game)
     expect complaint(game) is none and read_file("/synced/save") == short_save
-    expect on_machine(() => file_details.link_target(usual_folder)) == "/synced"
+    expect on_machine(() => file_details.link_target(folder_at_home)) == "/synced"
     expect press(start_game(""), "").contains(" 2 of 13")
   })
 }
@@ -262,7 +262,7 @@ test "the usual save's folder is made again at the next turn" with scenarios {
   scenarios.run(main.main, autostart: false, settings: [home_setting], () => {
     first = start_game("")
     _ = press(first, "\r{two_star_win}")
-    remove(usual_folder)
+    remove(folder_at_home)
     expect not press(first, "xtb\r").contains("Not saved")
     kill(first)
 
@@ -315,7 +315,7 @@ test "however I leave, my whole game is in the save, or I'm told that it isn't" 
   set_time_limit(120s)
   scenarios.run(main.main, autostart: false, settings: [home_setting], () => {
     is_usual = each(false, true)
-    folder: Path = if is_usual { usual_folder } else { "saves" }
+    folder: Path = if is_usual { folder_at_home } else { "saves" }
     file = "{folder.display()}/save"
     write_file(file, short_save)
     game = start_game(if is_usual { "" } else { "--save {file}" })
