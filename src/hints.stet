@@ -1,19 +1,10 @@
 // Finds the quietest way to finish a chapter, by trying every command in every night.
 import ./game { Game }
 import ./night { Chapter, Night, offers }
+import ./ways { Plan, Way, ends_in, is_way, played }
 import ./words { Command }
 
 part proofs/hints
-
-// Any number of commands, to be said one after another.
-pub spec data Plan { commands: List<Command> }
-
-// As in `Game.say`, a chapter that has ended hears no more.
-pub spec fn played(chapter: Chapter, from: Night, commands: [Command]) -> Night {
-  last = commands.last() else return from
-  night = played(chapter, from, commands[..commands.size - 1])
-  if chapter.outcome(night) is :dreaming { chapter.obey(night, last) } else { night }
-}
 
 spec fn is_win(chapter: Chapter, from: Night, plan: Plan) -> Bool {
   (every command in plan.commands { offers(chapter, command) })
@@ -37,50 +28,43 @@ spec fn is_quietest_win(chapter: Chapter, from: Night, plan: Plan) -> Bool {
   }
 }
 
-// `first` is none if the route has no commands.
-data Route { first: Command?, end: Night, plan: ProofOnly<Plan> }
-
-// Returns the winning route with the fewest stirs, and among those the fewest commands.
-fn quietest_route(chapter: Chapter, from: Night) -> Route? {
+// Returns the winning way with the fewest stirs, and among those the fewest commands.
+fn quietest_way(chapter: Chapter, from: Night) -> Way? {
   claim if result is none { not can_be_won(chapter, from) }
-  claim if result is some(route) {
-    is_route(chapter, from, route) and is_quietest_win(chapter, from, route.plan)
+  claim if result is some(way) {
+    is_heard_way(chapter, from, way) and is_quietest_win(chapter, from, way.plan)
   }
 
   commands = chapter.commands()
-  var seen = Set.of([from]), waiting = Deque<Route>(), wins = List<Route>()
-  waiting.push_back(Route { first: none, end: from, plan: proof_only(Plan { commands: [] }) })
-  while waiting.pop_front() is some(route) {
-    invariant every one in waiting.items() { is_route(chapter, from, one) }
+  var seen = Set.of([from]), waiting = Deque<Way>(), wins = List<Way>()
+  waiting.push_back(Way(from))
+  while waiting.pop_front() is some(way) {
+    invariant every one in waiting.items() { is_heard_way(chapter, from, one) }
     invariant every one in wins {
-      is_route(chapter, from, one) and chapter.outcome(one.end) is :at_peace
+      is_heard_way(chapter, from, one) and chapter.outcome(one.end) is :at_peace
     }
 
     invariant every night in seen {
       ends_in(waiting.items(), night) or is_explored(chapter, night, seen, wins)
     }
 
-    match chapter.outcome(route.end) {
+    match chapter.outcome(way.end) {
       :woken => {}
-      :at_peace => wins.push(route)
+      :at_peace => wins.push(way)
       :dreaming => for at, command in commands {
-        invariant every one in waiting.items() { is_route(chapter, from, one) }
+        invariant every one in waiting.items() { is_heard_way(chapter, from, one) }
         invariant every night in seen {
-          night == route.end
+          night == way.end
             or ends_in(waiting.items(), night)
             or is_explored(chapter, night, seen, wins)
         }
 
-        invariant every tried in commands[..at] { seen.has(chapter.obey(route.end, tried)) }
+        invariant every tried in commands[..at] { seen.has(chapter.obey(way.end, tried)) }
 
-        end = chapter.obey(route.end, command)
+        end = chapter.obey(way.end, command)
         if seen.has(end) { continue }
         seen.add(end)
-        waiting.push_back(Route {
-          first: route.first else command,
-          end,
-          plan: proof_only(Plan { commands: route.plan.commands + [command] }),
-        })
+        waiting.push_back(way.then(command, end))
       }
     }
   }
@@ -93,7 +77,7 @@ fn quietest_route(chapter: Chapter, from: Night) -> Route? {
   }
 
   // The search is breadth first, so the earliest of a tie is the shortest.
-  wins.min_by(route => route.end.stirs())
+  wins.min_by(way => way.end.stirs())
 }
 
 pub type Advice = say(Command) | undo(turns: Int) | finished
@@ -128,9 +112,9 @@ pub fn advise(game: Game) -> Advice {
       }
   }
 
-  if quietest_route(game.chapter, game.now.night) is some(route) {
-    proof begins_safely(chapter, night, route.plan)
-    return if route.first is some(command) { :say(command) } else { :finished }
+  if quietest_way(game.chapter, game.now.night) is some(way) {
+    proof begins_safely(chapter, night, way.plan)
+    return if way.first is some(command) { :say(command) } else { :finished }
   }
 
   // A night that's at peace would have been won by saying nothing.
@@ -143,7 +127,7 @@ pub fn advise(game: Game) -> Advice {
     invariant every later in at..game.past.size { not can_be_won(chapter, game.past[later].night) }
 
     if lost.has(turn.night) { continue }
-    if quietest_route(game.chapter, turn.night) is not none { return :undo(game.past.size - at) }
+    if quietest_way(game.chapter, turn.night) is not none { return :undo(game.past.size - at) }
     lost.add(turn.night)
   }
 

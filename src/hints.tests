@@ -15,8 +15,8 @@ test "the advice is the next command of the quietest way" {
 
 fn fewest_stirs(chapter: Chapter) -> Int {
   start = chapter.start()
-  route = quietest_route(chapter, start) else panic("every chapter has a solution")
-  route.end.stirs() - start.stirs()
+  way = quietest_way(chapter, start) else panic("every chapter has a solution")
+  way.end.stirs() - start.stirs()
 }
 
 // Returns the sample chapter, with one more meaning that the ship tries first.

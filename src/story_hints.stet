@@ -1,7 +1,7 @@
 // Finds the nearest story that a journal lacks, by trying every command in every night.
-import ./hints { Plan, played }
 import ./journal { Journal, lacks_nothing, tells_new_story }
 import ./night { Chapter, Night, offers }
+import ./ways { Plan, Way, ends_in, is_way, played }
 import ./words { Command }
 
 part proofs/story_hints
@@ -26,63 +26,55 @@ spec fn is_shortest(chapter: Chapter, from: Night, journal: Journal, plan: Plan)
   }
 }
 
-// `first` is none if the run has no commands.
-data Run { first: Command?, end: Night, plan: ProofOnly<Plan> }
-
-// Returns the shortest run that tells a new story and wakes nobody.
-fn shortest_run(chapter: Chapter, from: Night, journal: Journal) -> Run? {
+// Returns the shortest way that tells a new story and wakes nobody.
+fn shortest_way(chapter: Chapter, from: Night, journal: Journal) -> Way? {
   claim if result is none { not can_find_story(chapter, from, journal) }
-  claim if result is some(run) {
-    is_run(chapter, from, run)
-      and is_shortest(chapter, from, journal, run.plan)
-      and chapter.outcome(run.end) is not :woken
+  claim if result is some(way) {
+    is_safe_way(chapter, from, way)
+      and is_shortest(chapter, from, journal, way.plan)
+      and chapter.outcome(way.end) is not :woken
   }
 
   commands = chapter.commands()
-  var seen = Set.of([from]), runs = List<Run>()
-  runs.push(Run { first: none, end: from, plan: proof_only(Plan { commands: [] }) })
+  var seen = Set.of([from]), ways = List<Way>()
+  ways.push(Way(from))
   spec var length = 0
 
-  // Each round's runs are one command longer. They stay in the order of their first commands, so
+  // Each round's ways are one command longer. They stay in the order of their first commands, so
   // the earliest of a tie is found first.
-  while not runs.is_empty() {
-    invariant are_runs(chapter, from, runs, length)
+  while not ways.is_empty() {
+    invariant are_ways(chapter, from, ways, length)
 
-    // This is why the first run to find a story is a shortest one.
+    // This is why the first way to find a story is a shortest one.
     invariant has_tried_all(chapter, from, journal, seen, length)
 
-    // This is why nothing has been missed once there are no runs left.
+    // This is why nothing has been missed once there are no ways left.
     invariant every night in seen {
-      ends_in(runs, night) or is_searched(chapter, night, journal, seen)
+      ends_in(ways, night) or is_searched(chapter, night, journal, seen)
     }
 
     spec known = seen
-    var longer = List<Run>()
-    for done, run in runs {
-      invariant are_runs(chapter, from, longer, length + 1)
+    var longer = List<Way>()
+    for done, way in ways {
+      invariant are_ways(chapter, from, longer, length + 1)
       invariant every night in seen { known.has(night) or ends_in(longer, night) }
       invariant every night in known {
         seen.has(night)
-          and (ends_in(runs[done..], night) or is_searched(chapter, night, journal, seen))
+          and (ends_in(ways[done..], night) or is_searched(chapter, night, journal, seen))
       }
 
-      if chapter.outcome(run.end) is not :dreaming { continue }
+      if chapter.outcome(way.end) is not :dreaming { continue }
       for at, command in commands {
-        invariant are_runs(chapter, from, longer, length + 1)
+        invariant are_ways(chapter, from, longer, length + 1)
         invariant every night in known {
           seen.has(night)
-            and (ends_in(runs[done..], night) or is_searched(chapter, night, journal, seen))
+            and (ends_in(ways[done..], night) or is_searched(chapter, night, journal, seen))
         }
 
-        invariant every tried in commands[..at] { is_tried(chapter, run.end, tried, journal, seen) }
+        invariant every tried in commands[..at] { is_tried(chapter, way.end, tried, journal, seen) }
 
-        next = Run {
-          first: run.first else command,
-          end: chapter.obey(run.end, command),
-          plan: proof_only(Plan { commands: run.plan.commands + [command] }),
-        }
-
-        is_new = journal.would_gain_story(chapter, run.end, command)
+        next = way.then(command, chapter.obey(way.end, command))
+        is_new = journal.would_gain_story(chapter, way.end, command)
         if is_new and chapter.outcome(next.end) is not :woken { return next }
         if seen.add(next.end) { longer.push(next) }
       }
@@ -90,12 +82,12 @@ fn shortest_run(chapter: Chapter, from: Night, journal: Journal) -> Run? {
 
     proof one_more_round(chapter, from, journal, known, seen, length)
     spec length += 1
-    runs = longer
+    ways = longer
   }
 
-  // Nothing is left to search, so no run of any length has been missed.
+  // Nothing is left to search, so no way of any length has been missed.
   prove every plan: Plan { not finds_story(chapter, from, journal, plan) } by {
-    no_run_is_missed(chapter, from, journal, seen, plan.commands)
+    no_way_is_missed(chapter, from, journal, seen, plan.commands)
   }
 
   none
@@ -115,7 +107,7 @@ pub fn advise(chapter: Chapter, night: Night, journal: Journal) -> Advice {
     offers(chapter, command) and chapter.outcome(chapter.obey(night, command)) is not :woken
   }
 
-  // It begins a shortest run to a new story.
+  // It begins a shortest way to a new story.
   claim if result is :say(command) {
     any plan: Plan {
       is_shortest(chapter, night, journal, plan) and plan.commands.first() == command
@@ -123,6 +115,6 @@ pub fn advise(chapter: Chapter, night: Night, journal: Journal) -> Advice {
   }
 
   if journal.has_every_story(chapter) { return :all_found }
-  run = shortest_run(chapter, night, journal) else return :start_over
-  :say(run.first else panic("it takes a command to tell a story"))
+  way = shortest_way(chapter, night, journal) else return :start_over
+  :say(way.first else panic("it takes a command to tell a story"))
 }

@@ -1,19 +1,13 @@
 // What the search keeps true as it goes, and the lemmas that its claims need.
 part of hints
 
-spec fn is_route(chapter: Chapter, from: Night, route: Route) -> Bool {
-  (every command in route.plan.commands { offers(chapter, command) })
-    and route.first == route.plan.commands.first()
-    and (route.first is none or chapter.outcome(from) is :dreaming)
-    and route.end == played(chapter, from, route.plan.commands)
-}
-
-spec fn ends_in(routes: [Route], night: Night) -> Bool {
-  any route in routes { route.end == night }
+// Its first command, if it has one, is heard.
+spec fn is_heard_way(chapter: Chapter, from: Night, way: Way) -> Bool {
+  is_way(chapter, from, way) and (way.first is none or chapter.outcome(from) is :dreaming)
 }
 
 // The search has dealt with this night: it has kept the win, or seen all that can follow.
-spec fn is_explored(chapter: Chapter, night: Night, seen: Set<Night>, wins: [Route]) -> Bool {
+spec fn is_explored(chapter: Chapter, night: Night, seen: Set<Night>, wins: [Way]) -> Bool {
   match chapter.outcome(night) {
     :woken => true
     :at_peace => ends_in(wins, night)
@@ -28,7 +22,7 @@ proof fn no_play_leaves(
   chapter: Chapter,
   from: Night,
   seen: Set<Night>,
-  wins: [Route],
+  wins: [Way],
   commands: [Command],
 ) {
   require seen.has(from)

@@ -1,25 +1,20 @@
 // What the search keeps true as it goes, and the lemmas that its claims need.
 part of story_hints
 
-spec fn is_run(chapter: Chapter, from: Night, run: Run) -> Bool {
-  (every command in run.plan.commands { offers(chapter, command) })
-    and run.first == run.plan.commands.first()
-    and run.end == played(chapter, from, run.plan.commands)
-    and if run.first is some(first) and chapter.outcome(run.end) is not :woken {
+// If nobody is awake at its end, then its first command woke nobody.
+spec fn is_safe_way(chapter: Chapter, from: Night, way: Way) -> Bool {
+  is_way(chapter, from, way)
+    and if way.first is some(first) and chapter.outcome(way.end) is not :woken {
       chapter.outcome(chapter.obey(from, first)) is not :woken
     } else {
       true
     }
 }
 
-spec fn are_runs(chapter: Chapter, from: Night, runs: [Run], length: Int) -> Bool {
-  every run in runs {
-    is_run(chapter, from, run) and run.plan.commands.size == length
+spec fn are_ways(chapter: Chapter, from: Night, ways: [Way], length: Int) -> Bool {
+  every way in ways {
+    is_safe_way(chapter, from, way) and way.plan.commands.size == length
   }
-}
-
-spec fn ends_in(runs: [Run], night: Night) -> Bool {
-  any run in runs { run.end == night }
 }
 
 // The command is no way to a new story here, and the night that it leads to has been seen.
@@ -75,7 +70,7 @@ proof fn one_more_round(
 }
 
 // Once every night that's been seen is searched, no commands lead to another, or to a new story.
-proof fn no_run_is_missed(
+proof fn no_way_is_missed(
   chapter: Chapter,
   from: Night,
   journal: Journal,
@@ -91,6 +86,6 @@ proof fn no_run_is_missed(
   claim not finds_story(chapter, from, journal, Plan { commands })
 
   if commands.size > 0 {
-    no_run_is_missed(chapter, from, journal, seen, commands[..commands.size - 1])
+    no_way_is_missed(chapter, from, journal, seen, commands[..commands.size - 1])
   }
 }
