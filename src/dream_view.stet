@@ -1,51 +1,23 @@
 // One half of the screen, with a sleeper and their dream.
 import extra/term_ui as ui
 import extra/tui { Color, Run, Style }
-import ./dream { Dream, Fact, Reading, Scene }
+import ./dream { Fact, Scene }
 import ./game { Game }
-import ./night { Night, Readings, Sleep, Sleeper }
+import ./night { Sleep }
 import ./pictures
 import ./reasons
+import ./side { Side }
 import ./words { Command, Noun }
 
-pub table Side | sleeper_name: Str | place: Str     | color: Color {
-  ship         | "Mara"            | "ship"         | :cyan
-  hall         | "Ivo"             | "concert hall" | :yellow
-}
-
-fn Side.other(self) -> Side {
-  if self is :ship { :hall } else { :ship }
-}
-
-fn Side.dream(self, game: Game) -> read Dream {
-  if self is :ship { game.chapter.ship } else { game.chapter.hall }
-}
-
-pub fn Side.sleeper(self, night: Night) -> read Sleeper {
-  if self is :ship { night.ship } else { night.hall }
-}
-
 // Returns the scene that heard the last command.
-fn Side.scene_before(self, game: Game) -> read Scene {
+fn scene_before(side: Side, game: Game) -> read Scene {
   before = game.past.last() else panic("a command has a turn before it")
-  @sleeper(before.night).scene
+  side.sleeper(before.night).scene
 }
 
-fn Side.reading(self, readings: Readings) -> read Reading {
-  if self is :ship { readings.ship } else { readings.hall }
-}
-
-pub fn Side.is_left_out(self, readings: Readings) -> Bool {
-  @other().reading(readings).makes_sense() and not @reading(readings).makes_sense()
-}
-
-fn Side.spelling(self, noun: Noun) -> Text {
-  if self is :ship { noun.aboard } else { noun.name }
-}
-
-fn Side.is_at_peace(self, game: Game) -> Bool {
-  sleeper = @sleeper(game.now.night)
-  sleeper.sleep is not :awake and sleeper.scene.has_all(@dream(game).peace)
+fn is_at_peace(side: Side, game: Game) -> Bool {
+  sleeper = side.sleeper(game.now.night)
+  sleeper.sleep is not :awake and sleeper.scene.has_all(side.dream(game).peace)
 }
 
 const noun_columns = 7
@@ -90,8 +62,8 @@ fn show_pictures(side: Side, game: Game, is_offbeat: Bool, has_room: Bool) {
   }
 
   scenery = match side {
-    :ship => pictures.ship(side.is_at_peace(game), is_offbeat)
-    :hall => pictures.hall(side.is_at_peace(game), is_offbeat)
+    :ship => pictures.ship(is_at_peace(side, game), is_offbeat)
+    :hall => pictures.hall(is_at_peace(side, game), is_offbeat)
   }
 
   ui.row(height: :fixed(pictures.rows), () => {
@@ -108,7 +80,7 @@ fn show_pictures(side: Side, game: Game, is_offbeat: Bool, has_room: Bool) {
 // A fact that has just changed is bold. If the other dream changed it, it has that dream's color.
 fn show_fact(side: Side, game: Game, fact: Fact, is_chosen: Bool) {
   var style = Style {}
-  if game.now.heard is some(heard) and not side.scene_before(game).facts.has(fact) {
+  if game.now.heard is some(heard) and not scene_before(side, game).facts.has(fact) {
     style = Style { bold: true }
     if side.other().reading(heard.readings).spills().has(fact) { style.color = side.other().color }
   }
@@ -147,7 +119,7 @@ fn show_story(side: Side, game: Game) {
 
 // The reason comes from the scene that heard the command, which a spill may have changed since.
 fn excuse(side: Side, game: Game, command: Command) -> Text {
-  scene = side.scene_before(game)
+  scene = scene_before(side, game)
   found = reasons.obstacle(side.dream(game), side.other().dream(game), scene, command)
   fact = found else return "Those words mean nothing here."
   verb = if fact.noun.is_plural { "are" } else { "is" }
@@ -155,7 +127,7 @@ fn excuse(side: Side, game: Game, command: Command) -> Text {
 }
 
 fn show_wish(side: Side, game: Game) {
-  if side.is_at_peace(game) {
+  if is_at_peace(side, game) {
     ui.text("★ This dream is at peace.", Style { color: :green, bold: true })
   } else {
     ui.text("Wish: {side.dream(game).wish}", Style { color: side.color })

@@ -3,7 +3,7 @@ import ./book
 import ./chapters/dawn
 import ./chapters/fog
 import ./chapters/organ
-import ./dream { Meaning }
+import ./dream { Dream, Meaning }
 import ./model
 import ./night { Chapter }
 import ./sample

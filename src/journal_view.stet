@@ -1,23 +1,18 @@
 // The screen of a chapter's journal.
 import extra/term_ui as ui
 import extra/tui { Style }
-import ./dream_view { Side }
 import ./game { Turn }
 import ./journal { Journal }
 import ./play { Play }
-import ./play_view
+import ./side { Side }
+import ./widgets { muted }
 import ./words { Command }
 
 const heading = Style { bold: true, underline: true }
-const muted = Style { dim: true }
 
 pub fn show(play: Play, is_saved: Bool) {
   chapter = play.game.chapter
-  ui.row(gap: 1, padding: (1, 0), () => {
-    ui.label(chapter.title, Style { bold: true })
-    ui.label("· dream journal", muted)
-    if not is_saved { play_view.show_not_saved() }
-    ui.spacer()
+  widgets.show_heading(chapter.title, "dream journal", is_saved, () => {
     ui.label("{play.journal.tally(chapter)} stories")
   })
 

@@ -2,13 +2,13 @@
 import unicode
 import extra/term_ui as ui
 import extra/tui { Run, Style }
-import ./dream_view { Side }
+import ./dream_view
 import ./game { Game }
 import ./journal { Effect }
 import ./lines { Parsed }
 import ./play { Play }
-
-const muted = Style { dim: true }
+import ./side { Side }
+import ./widgets { muted }
 
 // How often the pictures move.
 const beat = 1200ms
@@ -18,7 +18,8 @@ pub fn show(edit play: Play, is_saved: Bool) {
   is_offbeat = ui.elapsed().ms() / beat.ms() % 2 == 1
 
   chosen = if play.game.has_ended() { none } else { play.parsed().noun() }
-  show_heading(play.game, is_saved)
+  chapter = play.game.chapter
+  widgets.show_heading(chapter.title, chapter.hour, is_saved, () => show_whisper(play.game))
   ui.row(
     height: :fill,
     () => for side in Side.all { dream_view.show(side, play.game, chosen, is_offbeat) },
@@ -82,18 +83,8 @@ fn is_backspace_pressed(help: Str) -> Bool {
   ui.is_pressed(:backspace, help: help) or ui.is_pressed(:char('h'), mods: :ctrl)
 }
 
-fn show_heading(game: Game, is_saved: Bool) {
-  ui.row(gap: 1, padding: (1, 0), () => {
-    ui.label(game.chapter.title, Style { bold: true })
-    ui.label("· {game.chapter.hour}", muted)
-    if not is_saved { show_not_saved() }
-    ui.spacer()
-    if game.now.heard is some(heard) { ui.label("You whisper, “{heard.command}.”") }
-  })
-}
-
-pub fn show_not_saved() {
-  ui.label(" Not saved ", Style { color: :red, bold: true, reverse: true })
+fn show_whisper(game: Game) {
+  if game.now.heard is some(heard) { ui.label("You whisper, “{heard.command}.”") }
 }
 
 fn show_words(play: Play) {

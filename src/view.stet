@@ -2,10 +2,11 @@
 import extra/term_ui as ui
 import extra/tui { Run, Style }
 import ./app { App }
-import ./dream_view { Side }
 import ./journal_view
 import ./play { Play }
 import ./play_view
+import ./side { Side }
+import ./widgets
 
 // On a larger terminal, the game stays this size, in the middle.
 const max_columns = 100
@@ -66,7 +67,7 @@ fn show_contents(edit app: App, is_saved: Bool) {
     ui.spacer()
   })
 
-  if not is_saved { ui.overlay(:top_right, () => play_view.show_not_saved()) }
+  if not is_saved { ui.overlay(:top_right, () => widgets.show_not_saved()) }
   if ui.is_pressed(:enter, help: "dream") { app.screen = :chapter }
   if ui.is_pressed(:char('q'), help: "quit") or ui.is_pressed(:char('Q')) { ui.quit() }
 }
