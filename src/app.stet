@@ -3,15 +3,15 @@ import ./night { Chapter }
 import ./play { Play }
 import ./save_format { SavedMove }
 
-pub type Screen = contents | chapter | journal
+pub type Screen = list | chapter | journal
 
-pub data App { plays: List<Play>, selected: Size = 0, screen: Screen = :contents }
+pub data App { plays: List<Play>, selected: Size = 0, screen: Screen = :list }
 
 pub fn App.new(chapters: [Chapter]) -> App { App { plays: chapters.map(chapter => Play(chapter)) } }
 
 // After the last chapter, this returns to the list.
 pub fn App.go_on(edit self) {
-  if @selected + 1 < @plays.size { @selected += 1 } else { @screen = :contents }
+  if @selected + 1 < @plays.size { @selected += 1 } else { @screen = :list }
 }
 
 // Call this after each key, so that the moves are in the order that they were made.

@@ -12,7 +12,7 @@ fn left_and_resumed(keys: Str) -> (App, App) {
 
 test "coming back selects the chapter of the last command, and not of a later undo" {
   (_, resumed) = left_and_resumed("{end}\rpg\r\x1b{up}\rrw\rtake\x1b{end}\r{each("u", "x")}")
-  expect resumed.screen == :contents and resumed.selected == 3
+  expect resumed.screen == :list and resumed.selected == 3
   expect resumed.plays[3].draft.is_empty()
 }
 

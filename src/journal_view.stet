@@ -8,7 +8,7 @@ import ./side { Side }
 import ./widgets { muted }
 import ./words { Command }
 
-const heading = Style { bold: true, underline: true }
+const subheading = Style { bold: true, underline: true }
 
 pub fn show(play: Play, is_saved: Bool) {
   chapter = play.game.chapter
@@ -16,26 +16,29 @@ pub fn show(play: Play, is_saved: Bool) {
     ui.label("{play.journal.tally(chapter)} stories")
   })
 
-  ui.column(height: :fill, padding: (1, 1), () => show_entries(play))
+  ui.column(height: :fill, padding: (1, 1), () => show_page(play))
 }
 
-// A route can be thousands of commands long, so only the entries that are in sight are drawn.
-fn show_entries(play: Play) {
+// The page is one list: a subheading, the route's steps, a second subheading, and the commands that
+// were tried. A route can have thousands of steps, so only the items that are in sight are drawn.
+fn show_page(play: Play) {
   game = play.game
   opening = game.latest_opening()
-  steps = game.past.size - opening
   tried = game.chapter.commands().filter(command => play.journal.tried.has(command))
-  first_tried = steps + 2
-  ui.scroll_list("journal", first_tried + tried.size, at => {
+
+  last_step_at = game.past.size - opening
+  tried_heading_at = last_step_at + 1
+  first_tried_at = tried_heading_at + 1
+  ui.scroll_list("journal", first_tried_at + tried.size, at => {
     if at == 0 {
-      ui.label("My route", heading)
-    } else if at <= steps {
+      ui.label("My route", subheading)
+    } else if at <= last_step_at {
       show_step(at, game.turn(opening + at))
-    } else if at < first_tried {
+    } else if at == tried_heading_at {
       ui.label("")
-      ui.label("What I have tried", heading)
+      ui.label("What I have tried", subheading)
     } else {
-      show_tried(play.journal, tried[at - first_tried])
+      show_tried(play.journal, tried[at - first_tried_at])
     }
   })
 }

@@ -16,7 +16,7 @@ test "a paste fills the line, and says nothing until Enter" {
   screen = player.press(pasted("undo?\tx"))
   expect screen.contains("> undo x   ") and screen.contains("“raise the key.”")
   _ = player.press("\x1b{pasted("q\n")}")
-  expect player.app.screen == :contents and not player.session.has_quit()
+  expect player.app.screen == :list and not player.session.has_quit()
 }
 
 // Each is a piece of a paste, and the typing that it counts as.

@@ -26,7 +26,7 @@ pub fn show(edit play: Play, is_saved: Bool) {
   )
   ui.column(height: :fixed(3), padding: (1, 0), () => match play.game.outcome() {
     :dreaming => show_words(play)
-    :at_peace => show_ending(play)
+    :at_peace => show_win(play)
     :woken => show_waking(play)
   })
 
@@ -169,7 +169,7 @@ fn advice(parsed: Parsed) -> Str {
 
 fn show_notice(play: Play) { ui.label(play.notice, Style { color: :magenta, bold: true }) }
 
-fn show_ending(play: Play) {
+fn show_win(play: Play) {
   ui.text(play.game.chapter.ending, Style { color: :green })
   ui.row(gap: prompt_gap, () => {
     ui.label(rating(play.game))

@@ -21,7 +21,7 @@ pub fn show(edit app: App, is_saved: Bool) {
     margins = (max(columns - max_columns, 0) / 2, max(rows - max_rows, 0) / 2)
     ui.column(height: :fill, padding: margins, () => {
       match app.screen {
-        :contents => show_contents(edit app, is_saved)
+        :list => show_list(edit app, is_saved)
         :chapter => show_chapter(edit app, is_saved)
         :journal => show_journal(edit app, is_saved)
       }
@@ -43,7 +43,7 @@ fn show_chapter(edit app: App, is_saved: Bool) {
   if ui.is_pressed(:tab, help: "journal") { app.screen = :journal }
 
   // There's no q here, since it's also the first letter of a word.
-  if ui.is_pressed(:escape, help: "chapters") { app.screen = :contents }
+  if ui.is_pressed(:escape, help: "chapters") { app.screen = :list }
 }
 
 fn show_journal(edit app: App, is_saved: Bool) {
@@ -53,7 +53,7 @@ fn show_journal(edit app: App, is_saved: Bool) {
   }
 }
 
-fn show_contents(edit app: App, is_saved: Bool) {
+fn show_list(edit app: App, is_saved: Bool) {
   ui.row(height: :fill, padding: (1, 1), () => {
     ui.spacer()
     ui.column(width: :fixed(64), gap: 1, () => {
@@ -61,7 +61,7 @@ fn show_contents(edit app: App, is_saved: Bool) {
       ui.text(introduction)
       ui.text(warning)
       app.selected =
-        ui.list("chapters", app.plays.size, app.selected, at => show_entry(app.plays[at]))
+        ui.list("chapters", app.plays.size, app.selected, at => show_chapter_row(app.plays[at]))
     })
 
     ui.spacer()
@@ -78,7 +78,7 @@ fn show_title() {
   ui.styled_text([first, second], align: :center)
 }
 
-fn show_entry(play: Play) {
+fn show_chapter_row(play: Play) {
   ui.row(padding: (1, 0), () => {
     ui.label(play.game.chapter.hour, width: :fixed(16))
     ui.label(play.game.chapter.title, Style { bold: true }, width: :fill)

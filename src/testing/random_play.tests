@@ -20,7 +20,7 @@ pub fn take_steps(edit player: Player, steps: Steps) -> List<model.Said> {
     })
 
     // A step's Enter leaves a chapter that has been won.
-    if player.app.screen is :contents { _ = player.press("\r") }
+    if player.app.screen is :list { _ = player.press("\r") }
     after = player.play().game
     if after.past.size > before.past.size and after.now.heard is some(heard) {
       history.push(model.Said {
