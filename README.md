@@ -1,20 +1,30 @@
 # Two Sleepers, One Dream
 
-A word adventure for the terminal, in five chapters. Mara dreams of a ship and Ivo of a concert hall, and both obey everything that you say. "Strike the pitch" cracks a lump of tar on the left of the screen, and rings a tuning fork on the right. Grant both of their wishes at once.
+This is a word adventure for the terminal, in five chapters. Mara dreams of a ship and Ivo of a concert hall, and both obey everything that you say. "Strike the pitch" cracks a lump of tar on the left of the screen, and rings a tuning fork on the right. You win a chapter by granting both of their wishes at once.
 
-If a command makes sense in only one dream, the other sleeper stirs, and at ●●● they wake. Every chapter takes a stir or two, and gives a second star for the fewest possible.
+If a command makes sense in only one dream, the other sleeper stirs, and at ●●● they wake. Every chapter takes a stir or two. A win earns one star, and a win with the fewest possible stirs earns two. You can always undo.
 
-## Playing
-It needs a terminal of 80 by 24 or more to show everything.
+## Building and starting
+You need Stet, and a terminal of 80 by 24 or more to show everything. Run these in this folder:
 
     stet build
     tmp/main
 
-Press Enter to open the first chapter. Then type "take the bow", or just `tb`, and press Enter.
+## Your first turns
+A new game opens on the list of chapters.
 
-A command is one of the chapter's verbs, an optional "the", and one of its nouns in either spelling. The verb and the noun may each be whole or just a first letter. Capitals and extra spaces don't matter. `u` and `x` undo and start over only when you have typed nothing, even after an ending. During play, if the line makes a command and you typed any of it, `?` and `!` are ignored like other punctuation.
+1. Press Enter to open the first, Tuning Up.
+2. Type `take the bow` and press Enter. Both dreams obey, so nobody stirs.
+   - The ship answers, "She takes her place in the bow, and finds the seam that is weeping."
+   - The hall answers, "He picks up the bow. It weighs about as much as a held breath."
+3. Type `tc`, which is short for "take the chord", and press Enter. Only Mara understands.
+   - The ship answers, "She lifts the cord from its peg. It smells of her grandfather's shed."
+   - The hall answers, "Those words mean nothing here. Left out, Ivo stirs."
+4. Press `u` to undo that turn. Ivo is fast asleep again.
+5. Press Esc to return to the list, and `q` to quit. The next run carries on from here.
 
-You can paste into the line too. Line breaks and tabs become spaces, all else but letters and spaces is dropped, and nothing in a paste acts as a key. That needs a terminal that marks pastes, as most do.
+## Playing
+A command is one of the chapter's verbs, an optional "the", and one of its nouns in either dream's spelling. The verb and the noun may each be whole or just a first letter. Capitals and extra spaces don't matter.
 
 | Key | What it does |
 |-|-|
@@ -28,11 +38,13 @@ You can paste into the line too. Line breaks and tabs become spaces, all else bu
 | Tab | opens the chapter's journal, where the arrow and page keys scroll, and Tab or Esc closes it |
 | Esc | returns to the list of chapters, where `q` quits |
 
+`u` and `x` undo and start over only when you have typed nothing, even after an ending. During play, if the line makes a command and you typed any of it, `?` and `!` are ignored like other punctuation. A story hint from `!` may cost you stirs or the win, but it never wakes anybody.
+
+You can paste into the line too. Line breaks and tabs become spaces, all else but letters and spaces is dropped, and nothing in a paste acts as a key. That needs a terminal that marks pastes, as most do.
+
 The journal has your route from the opening, and every story that you have found, even if you undid it. If you have said a command before with every thing just as it is now, the prompt says what happened last time.
 
-A story hint may cost you stirs or the win, but it never wakes anybody.
-
-The list shows your best stars and your count of stories in each chapter. Every chapter is open from the start.
+The list shows your best stars and your count of stories in each chapter. Every chapter is open from the start, and the arrow keys choose one.
 
 ## Saving
 Every command, undo and starting over is saved at once, and the next run carries on from there. The save is the first of these whose variable is set, or the file that `--save FILE` names:
@@ -53,58 +65,34 @@ A save that's removed or emptied during play is written again, whole, at the nex
 - Alt and a key count as Esc and that key.
 
 ## What's proved
-A dream's *things* are its bow, its pitch and so on. A *meaning* is one way that a dream can obey a command, and it fits when the things are as it needs them. A *spill* is a change that it makes in the other dream.
+`stet prove` proves the game's rules for any chapter that could be written. The proofs cover what each rule decides. They don't rule out a crash, or a search that never ends.
 
-These hold for any chapter that could be written:
-- A dream understands a command exactly when one of its meanings fits, and uses the first that does.
-- Both dreams read a command before either changes, and would come out the same if they traded places. The game keeps what each understood, for the screen to tell.
-- A thing that a meaning or a spill changes takes its new state, a spill wins if both change it, and every other thing stays as it was.
-- A sleeper moves one step toward waking if only the other dream understood the command, and otherwise not at all.
-- A chapter is won exactly when both dreams are at peace and nobody is awake. Once it has ended, commands change nothing.
-- Starting over leads to the chapter's opening. Undo takes back one command or one starting over, and restores both dreams, both sleepers and the history exactly, however far back you go.
-- A command that `?` suggests wakes nobody, and keeps the quietest win that's still possible within reach. That it brings the win any nearer is only tested.
-- `?` says to undo exactly when you can no longer win, and just as far as the latest turn where you could.
-- A command that `!` suggests begins a shortest way to a new story, of the ways that wake nobody. Which one it takes in a tie is only tested.
-- `!` says that every story is found exactly when the journal has them all. Otherwise it says to start over exactly when you can't reach a new one without waking someone. That starting over helps is only tested.
-- Asking for a story hint changes only the line and the notice, and records no move to save. Once the chapter has ended, it changes nothing.
-- Pasting changes only the line and the notice, and records no move to save. What it adds to the line is only tested.
-- A line's words are taken as a command exactly when they spell one of the chapter's, and never as one that they don't spell. Until the chapter ends, saying the line says that command, as one turn. Saying any other line leaves the game as it was.
-- A chapter's best stars are those of its best win so far, whatever is said, undone or started over. A win earns two if its stirs match the chapter's target, and otherwise one. That the target is the fewest possible is only tested.
-- A journal begins blank, and changes only when you say a command. It gains that command and the stories that were told, each once and in the order found, and loses nothing.
-- A command has a reminder exactly when you have said it before with every thing as it is now. The reminder records which dreams obeyed, and so who would stir again.
-- After any play, replaying a chapter's recorded moves gives the same game, undo history, best stars, journal and reminders.
+**The dreams.** A dream's *things* are its bow, its pitch and so on. A *meaning* is one way that a dream can obey a command, and it fits when the things are as it needs them. A dream understands a command exactly when one of its meanings fits, and it uses the first that does. Both dreams read the command before either changes, and they would come out the same if they traded places. The game keeps what each understood.
 
-The proofs stop at the rules. These parts around them are only tested:
-- **The keys:** that each one, including `u`, `x`, `?` and `!`, and each paste, uses the right rule on your game, and that your typing is split into the right words.
-- **The screen:** all that it shows, including hints, reminders, highlights, stars, "Not while…" clues and the journal's page.
-- **The save:** writing the moves to a file, reading them back and giving them to the right chapter.
-- **The five chapters:** that each can be won without waking anybody, and that its searches for hints end. In a chapter with no solution, `?` would crash the game. Tests also check that no meaning changes a thing twice, or one that the dream lacks, since that change would be lost.
+A meaning can also *spill*, which changes a thing in the other dream. A thing that's changed takes its new state, a spill wins if both dreams change it, and every other thing stays as it was. A sleeper moves one step toward waking if only the other dream understood, and otherwise not at all.
+
+**Winning and undoing.** A chapter is won exactly when both dreams are at peace and nobody is awake. Once it has ended, either way, commands change nothing. A win earns two stars if its stirs match the chapter's target, and otherwise one, and a chapter's best stars are always those of its best win so far. Starting over leads to the opening. Undo takes back one command or one starting over, and restores both dreams, both sleepers and the history exactly, however far back you go.
+
+**The line.** A line's words are taken as a command exactly when they spell one of the chapter's, and never as one that they don't spell. Until the chapter ends, saying such a line says that command, as one turn. Saying any other line leaves the game as it was. Pasting changes only the line and the notice beside it.
+
+**The hints.** A command that `?` suggests wakes nobody, and keeps the quietest win that's still possible within reach. `?` says to undo exactly when you can no longer win, and just as far as the latest turn where you could.
+
+A command that `!` suggests begins a shortest way to a new story, of the ways that wake nobody. `!` says that every story is found exactly when the journal has them all. Otherwise it says to start over exactly when you can't reach a new one without waking someone. Asking for a story hint changes only the line and the notice, and after an ending it changes nothing.
+
+**What's remembered.** A journal begins blank, and changes only when you say a command. It gains that command and the stories that were told, each once and in the order found, and it loses nothing. It has a reminder for a command exactly when you have said that before with every thing as it is now. The reminder records which dreams obeyed, and so who would stir again. After any play, replaying a chapter's recorded moves gives the same game, undo history, best stars, journal and reminders.
 
 ## What's only tested
-The tests have a second version of the rules, src/model.tests, which calls none of the game's functions. They compare the two in every position that can be reached in the five chapters:
-- Every command does what the model says.
-- Each hint from `?` is on a shortest of the quietest wins, so following them ends in peace.
-- With each story missing in turn, `!` gives the model's answer, ties included, and from the opening it always has a command to suggest.
-- Each chapter's count of fewest stirs is right, and just those wins get the second star.
-- Each half of the screen shows its own sleeper's meter and face, and its own things and wish.
-- A thing is highlighted exactly when the last command changed it, and in the right color. One screen is drawn for each mix of meanings and changes.
-- If a command can still be made to work, some way of doing so changes the thing that "Not while…" blames.
+The chapters, the keys, the screen and the save are only tested, and so are a few things about the hints. `stet test --scripts` runs the tests. Many of them compare the game with src/model.tests, a second version of the rules that calls none of the game's functions.
 
-They also check that:
-- Each supplied chapter has a solution that wakes nobody, and no change that would be lost. src/book.tests plays the solutions, so it has spoilers.
-- Every story can be reached, is told on its own half with any stir or spill, and fits on 80 by 24.
-- Every spelling of every command says that command and does nothing else, and after an ending it changes nothing. Lines with random typos say just what they spell, and punctuation after a command doesn't change it.
-- Random letters that follow another change no turn, during play or after either ending. The line shows beside each chapter's endings, and hides nothing on 80 by 24.
-- Random pastes add just their letters and spaces to the line, and do nothing in the list or the journal.
-- After random play, the reminders at the prompt and the journal's stories are the model's. With every story found, the count is the chapter's total, and scrolling shows each one whole on 80 by 24.
-- From a new game, and after random play, following story hints finds every story and wakes nobody, if you start over when you're told to or have won. Asking for one leaves the save's bytes as they were.
-- Every move reads back from a save, and a save that's cut at any byte is refused. Line ends after one change nothing.
-- After `q`, Ctrl-C or any of four signals, the file has the whole game or standard error says that it doesn't, even if it was removed, emptied, cut or replaced, or its folder was removed.
-- Through simulated kills and disk failures, the save opens with each turn that was shown without "Not saved". So it does through power cuts, once a first turn has been saved. Of two copies that start at once, just one plays.
-- The built program comes back after SIGKILL, and stays quick with 10,000 turns saved. It puts that save back at SIGTERM, and takes a paste of 900 KB.
-- The route, the files that are refused, the other keys, the prompt and its notices, the stars in the list and the wording of the clues are right, on examples.
+**The five chapters.** Each has a solution that wakes nobody, which matters because `?` would crash the game in a chapter that had none. In every position that can be reached, every command does what the model says. Each chapter's target is the fewest stirs possible, and all of its stories can be reached. No meaning changes a thing twice, or one that the dream lacks, since that change would be lost.
 
-## The code
-src/dream.stet, night.stet and game.stet have the rules, src/draft.stet keeps the typed line and src/lines.stet reads it, src/reasons.stet picks the clues, src/hints.stet and story_hints.stet search for the hints, src/journal.stet keeps what has been seen, src/save_format.stet and save_file.stet keep the save, and src/chapters/ has the writing. To add a chapter, list it in src/book.stet and give it a walkthrough in src/book.tests. If you change a rule, change it in src/model.tests too.
+**The rest of the hints.** In every position both searches end, and `?` is on a shortest of the quietest wins, so following it ends in peace. With each story missing in turn, `!` breaks ties as the model does, and has a command to suggest from the opening. From a new game or after random play, following `!` finds every story, if you start over when you're told to or have won.
 
-A save lists moves by their chapter's title and their words, and they're played again at the start. So renaming a chapter or a word makes old saves be refused, and changing a meaning changes where their moves lead.
+**The keys.** Examples check that each key uses the right rule. Every spelling of every command says that command and does nothing else, and after an ending it changes nothing. Random lines check that a typo says only what it spells, that punctuation after a command doesn't change it, and that a letter after another only adds to the line. Random pastes add just their letters and spaces, and do nothing in the list or the journal.
+
+**The screen.** In every position, each half shows its own sleeper, things and wish. Every story is told on its own half and fits on 80 by 24, both there and in the journal. For each mix of meanings and changes, just the things that changed are highlighted. If a command can still work, some way of making it work changes the thing that "Not while…" blames. After random play, the reminders and the journal's stories are the model's. The route, the notices, the pictures, the key help and the list are checked on examples.
+
+**The save.** Every move reads back into its chapter, and a save that's cut at any byte is refused. Through simulated kills and disk failures, the save opens with each turn that was shown without "Not saved". So it does through power cuts, once a first turn has been saved. After `q`, Ctrl-C or any of four signals, the file has the whole game or you're told that it doesn't, even if it was removed, emptied, cut or replaced. Of two copies that start at once, just one plays. A script also plays the built program on a real terminal, where it kills it, opens 10,000 turns and pastes 900 KB.
+
+## Changing the game
+AGENTS.md is a map of the code and the tests, and says how to add a chapter. src/book.tests plays the solutions, so it has spoilers.

@@ -61,6 +61,17 @@ test "Mara's title is on the left, and Ivo's on the right" {
   expect left.contains("Mara dreams of a ship") and right is not none
 }
 
+test "both dreams answer README.md's first turns as it says" {
+  [ship, hall] = halves(frame_after("take the bow\r"))
+  expect ship.contains("She takes her place in the bow, and finds the seam that is weeping.")
+  expect hall.contains("He picks up the bow. It weighs about as much as a held breath.")
+
+  [obeying, left_out] = halves(frame_after("take the bow\rtc\r"))
+  expect obeying.contains("She lifts the cord from its peg. It smells of her grandfather's shed.")
+  expect left_out.contains("Those words mean nothing here. Left out, Ivo stirs.")
+  expect halves(frame_after("take the bow\rtc\ru")) == [ship, hall]
+}
+
 test "in every night that can be reached, each half shows its own sleeper, things and wish" {
   set_time_limit(120s)
   chapter = book.chapters[each(0..book.chapters.size)]
