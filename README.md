@@ -88,7 +88,7 @@ The chapters, the keys, the screen and the save are only tested, and so are a fe
 
 **The rest of the hints.** In every position both searches end, and `?` is on a shortest of the quietest wins, so following it ends in peace. With each story missing in turn, `!` breaks ties as the model does, and has a command to suggest from the opening. From a new game or after random play, following `!` finds every story, if you start over when you're told to or have won.
 
-**The keys.** Examples check that each key uses the right rule. Every spelling of every command says that command and does nothing else, and after an ending it changes nothing. Random lines check that a typo says only what it spells, that punctuation after a command doesn't change it, and that a letter after another only adds to the line. Random pastes add just their letters and spaces, and do nothing in the list or the journal.
+**The keys.** Examples check that each key uses the right rule, and that your typing is split into the right words. Every spelling of every command says that command and does nothing else, and after an ending it changes nothing. Random lines check that a typo says only what it spells, that punctuation after a command doesn't change it, and that a letter after another only adds to the line. Random pastes add just their letters and spaces, and do nothing in the list or the journal.
 
 **The screen.** In every position, each half shows its own sleeper, things and wish. Every story is told on its own half and fits on 80 by 24, both there and in the journal. For each mix of meanings and changes, just the things that changed are highlighted. If a command can still work, some way of making it work changes the thing that "Not while…" blames. After random play, the reminders and the journal's stories are the model's. The route, the notices, the pictures, the key help and the list are checked on examples.
 

@@ -16,7 +16,7 @@ pub type Play {
   pub readonly best_stars: Stars = 0,
   pub readonly journal: Journal = Journal(),
   pub readonly draft: Draft = Draft(),
-  // A hint's words, or why the line was refused. A move clears it, and an edit to the line may.
+  // A hint's words, or why the line was refused. A move clears it, as does an edit during play.
   pub readonly notice: Text = "",
   // The moves that haven't been taken for saving yet.
   new_moves: List<Move> = [],
